@@ -1,0 +1,5 @@
+// The quantities that a scan is made of. They're exact decimals, so comparing two never depends on
+// rounding. The ranges are wide enough for any stripping scan, and keep the arithmetic in an Int.
+
+pub type Millivolts = Decimal(3)
+pub type Potential = Millivolts where -10_000 <= it <= 10_000
