@@ -3,3 +3,6 @@
 
 pub type Millivolts = Decimal(3)
 pub type Potential = Millivolts where -10_000 <= it <= 10_000
+
+pub type Nanoamps = Decimal(3)
+pub type Current = Nanoamps where -100_000_000 <= it <= 100_000_000

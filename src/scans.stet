@@ -1,0 +1,63 @@
+// A scan as it was fetched: a reading for each step of its sweep, or the reason that there's none.
+import ./units { Current, Millivolts, Potential }
+
+// The potentials at which a scan was read, which rise from `start` in equal steps.
+pub data Sweep { start: Potential, step: Step, points: Points }
+  where start.units + step.units * (points - 1) <= 10_000_000, "the sweep goes past 10,000 mV"
+
+pub type Step = Millivolts where 0 < it <= 20_000
+
+// The upper limit is the whole range of Potential, in the smallest steps.
+pub type Points = Int where 1 <= it <= 20_000_001
+
+pub fn Sweep.potential(self, index: Int) -> Potential {
+  require 0 <= index < @points
+  claim result.units == @start.units + @step.units * index
+
+  @start + @step * index
+}
+
+pub fn Sweep.end(self) -> Potential { @potential(@points - 1) }
+
+// Why something wasn't fetched.
+pub type Loss =
+  | missing      // The server doesn't have it.
+  | throttled    // The server was still throttling at the last attempt.
+  | status(u16)  // The server answered with another error.
+  | no_answer    // No whole answer came.
+  | malformed    // The answer didn't follow the protocol.
+
+pub type Reading = fetched(Current) | lost(Loss)
+
+pub data Scan { sweep: Sweep, readings: List<Reading> } where readings.size == sweep.points
+
+// The readings from index `first` to index `last` were all lost for the same reason.
+pub data Gap { first: Size, last: Size, loss: Loss }
+
+pub fn Scan.gaps(self) -> List<Gap> {
+  // Every lost reading is in a gap, and a gap holds only readings that were lost for its reason.
+  claim every index, reading in @readings {
+    if reading is :lost(_) {
+      any gap in result { gap.first <= index <= gap.last }
+    }
+  }
+
+  claim every gap in result { is_true_gap(@readings, gap) }
+
+  var gaps = List<Gap>()
+  for index, reading in @readings {
+    :lost(loss) = reading else continue
+    if edit gaps.last() is some(gap) and gap.last == index - 1 and gap.loss == loss {
+      gap.last = index
+    } else {
+      gaps.push(Gap { first: index, last: index, loss })
+    }
+  }
+
+  gaps
+}
+
+spec fn is_true_gap(readings: [Reading], gap: Gap) -> Bool {
+  gap.first <= gap.last < readings.size
+    and every index in gap.first..=gap.last { readings[index] == :lost(gap.loss) }
+}
