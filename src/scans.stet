@@ -19,6 +19,20 @@ pub fn Sweep.potential(self, index: Int) -> Potential {
 
 pub fn Sweep.end(self) -> Potential { @potential(@points - 1) }
 
+// Returns the first index whose potential is from `low` to `high`, and the one after the last.
+pub fn Sweep.indexes_between(self, low: Potential, high: Potential) -> (Int, Int) {
+  require @start <= low <= high <= @end()
+  claim 0 <= result.0 <= result.1 <= @points
+  claim every index in 0..@points {
+    (result.0 <= index < result.1)
+      == (low.units <= @start.units + @step.units * index <= high.units)
+  }
+
+  first = (low.units - @start.units).ceil_div(@step.units)
+  last = (high.units - @start.units).floor_div(@step.units)
+  (first, last + 1)
+}
+
 // Why something wasn't fetched.
 pub type Loss =
   | missing      // The server doesn't have it.

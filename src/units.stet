@@ -6,3 +6,6 @@ pub type Potential = Millivolts where -10_000 <= it <= 10_000
 
 pub type Nanoamps = Decimal(3)
 pub type Current = Nanoamps where -100_000_000 <= it <= 100_000_000
+
+// Nanoamps times millivolts. It has the places of both, so an area is never rounded.
+pub type Area = Decimal(6)
