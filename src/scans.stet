@@ -1,9 +1,12 @@
 // A scan as it was fetched: a reading for each step of its sweep, or the reason that there's none.
+import json { Json }
 import ./units { Current, Millivolts, Potential }
 
 // The potentials at which a scan was read, which rise from `start` in equal steps.
 pub data Sweep { start: Potential, step: Step, points: Points }
   where start.units + step.units * (points - 1) <= 10_000_000, "the sweep goes past 10,000 mV"
+
+pub Sweep is Json { start as "start_mv", step as "step_mv" }
 
 pub type Step = Millivolts where 0 < it <= 20_000
 
@@ -34,12 +37,7 @@ pub fn Sweep.indexes_between(self, low: Potential, high: Potential) -> (Int, Int
 }
 
 // Why something wasn't fetched.
-pub type Loss =
-  | missing      // The server doesn't have it.
-  | throttled    // The server was still throttling at the last attempt.
-  | status(u16)  // The server answered with another error.
-  | no_answer    // No whole answer came.
-  | malformed    // The answer didn't follow the protocol.
+pub type Loss = missing | throttled | status(u16) | no_answer | malformed | too_large | not_sendable
 
 pub type Reading = fetched(Current) | lost(Loss)
 
