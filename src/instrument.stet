@@ -1,12 +1,33 @@
 // The instrument's server. README.md describes its protocol.
 import json { Json }
+import rate_limit
 import web
 import ./scans { Loss, Points, Reading, Scan, Sweep }
 import ./units { Current, Nanoamps, Potential }
 
 pub type Instrument { api: web.Client }
 
-pub fn at(url: Url) -> Instrument { Instrument { api: web.Client { site: web.site(url) } } }
+pub type Interval = Duration where 1ms <= it <= 24h, "must be from 1ms to 24h"
+pub type Attempts = Int where it >= 1
+
+// Requests, including retries, are at least `interval` apart. When the server throttles one, the
+// client also holds back all later ones for as long as it was asked to.
+pub fn at(url: Url, interval: Interval, attempts: Attempts) -> Instrument {
+  retry = web.Retry {
+    max_attempts: attempts,
+    statuses: [408, 429, 500, 502, 503, 504],
+    first_delay: 1s,
+    max_delay: 30s,
+    time_limit: forever,  // Without this, the client gives up when it's asked to wait for minutes.
+    budget: false,  // The rate already spares the server, so every chunk gets all of its attempts.
+  }
+
+  max_rate = rate_limit.WindowLimit { n: 1, per: interval }
+
+  // When a reused connection is dropped, the client may resend without waiting for its turn.
+  network = web.Network { reuse: :never }
+  Instrument { api: web.Client { site: web.site(url), timeout: 10s, retry, max_rate, network } }
+}
 
 pub type Name = Text where not it.is_empty(), "can't be empty"
 

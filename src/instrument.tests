@@ -10,9 +10,10 @@ data Request { target: Text, at_ms: Int }
 // Runs `program` against a server that gives these replies in order, and returns what it was asked.
 fn converse<R: Owned>(
   replies: [List<Step>],
+  attempts: Attempts = 3,
   program: concurrent fn(Instrument) -> R,
 ) -> (R, List<Request>) {
-  instrument = at("http://instrument:80")
+  instrument = at("http://instrument:80", interval: 200ms, attempts)
   var requests = List<Request>()
   run = with_peers(
     1h,
@@ -104,4 +105,69 @@ test "none of a malformed chunk is used" {
 test "a chunk that's too large to accept leaves a gap" {
   head = "HTTP/1.1 200 OK\r\ncontent-length: 16777217\r\n\r\n"
   expect middle_after([[test_peers.send(5, head)]]) == both_lost(:too_large)
+}
+
+fn throttle(seconds: Int) -> List<Step> {
+  head = "HTTP/1.1 429 Too Many Requests\r\nretry-after: {seconds}\r\ncontent-length: 0\r\n\r\n"
+  [test_peers.send(5, head)]
+}
+
+// Returns the milliseconds between each request and the next, in a pull that gets these replies.
+fn waits(replies: [List<Step>], attempts: Attempts = 3) -> List<Int> {
+  (_, requests) = converse(replies, attempts, server => server.pull("s", offer))
+  List.filled_by(requests.size - 1, index => requests[index + 1].at_ms - requests[index].at_ms)
+}
+
+test "requests are an interval apart, and not much more" {
+  expect waits([first_chunk(), middle_chunk(), last_chunk()]).all(wait => 200 <= wait <= 250)
+}
+
+test "a throttled request is sent again when the server's wait is over" {
+  expect 90_000 <= waits([first_chunk(), throttle(90), middle_chunk(), last_chunk()])[1] <= 91_000
+  expect waits([first_chunk(), throttle(0), middle_chunk(), last_chunk()])[1] >= 200
+}
+
+test "the wait after a chunk's last attempt holds back the next chunk" {
+  expect waits([first_chunk(), throttle(1), throttle(1), throttle(60), last_chunk()])[3] >= 60_000
+}
+
+// The ways that an attempt can fail when a later one may work, and the loss if none does.
+fn setbacks() -> List<(List<Step>, Loss)> {
+  cut_off = "HTTP/1.1 200 OK\r\ncontent-length: 50\r\n\r\n\{"
+  silence = List<Step>()
+  [
+    (throttle(2), :throttled),
+    (status(429), :throttled),
+    (status(500), :status(500)),
+    (status(503), :status(503)),
+    ([Step { action: :reset }], :no_answer),
+    ([test_peers.send(5, cut_off), Step { action: :close }], :no_answer),
+    (silence, :no_answer),
+  ]
+}
+
+test "a chunk that comes at the last attempt leaves no gap" {
+  (reply, _) = setbacks()[each(0..setbacks().size)]
+  expect middle_after([reply, reply, middle_chunk()]) == [:fetched(3), :fetched(4)]
+}
+
+test "a chunk that fails at every attempt leaves a gap that says why" {
+  (reply, loss) = setbacks()[each(0..setbacks().size)]
+  expect middle_after([reply, reply, reply]) == both_lost(loss)
+}
+
+test "with one attempt, the server's wait still holds back the next chunk" {
+  expect waits([first_chunk(), throttle(60), last_chunk()], attempts: 1)[1] >= 60_000
+}
+
+test "a request that's dropped isn't sent again out of turn" {
+  body = `{"start_mv": -500, "currents_na": [1, 2]}`
+  kept_open = [test_peers.send(5, "HTTP/1.1 200 OK\r\ncontent-length: {body.size}\r\n\r\n{body}")]
+  dropped = [Step { action: :close }]
+  expect waits([kept_open, dropped, middle_chunk(), last_chunk()]).all(wait => wait >= 200)
+  expect waits([kept_open, dropped, last_chunk()], attempts: 1).all(wait => wait >= 200)
+}
+
+test "a long wait doesn't cost a chunk its remaining attempts" {
+  expect middle_after([throttle(3000), middle_chunk()]) == [:fetched(3), :fetched(4)]
 }
