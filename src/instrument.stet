@@ -2,7 +2,7 @@
 import json { Json }
 import rate_limit
 import web
-import ./scans { Loss, Points, Reading, Scan, Sweep }
+import ./scans { Loss, Points, Reading, Scan, ScanId, Sweep }
 import ./units { Current, Nanoamps, Potential }
 
 pub type Instrument { api: web.Client }
@@ -29,10 +29,8 @@ pub fn at(url: Url, interval: Interval, attempts: Attempts) -> Instrument {
   Instrument { api: web.Client { site: web.site(url), timeout: 10s, retry, max_rate, network } }
 }
 
-pub type Name = Text where not it.is_empty(), "can't be empty"
-
 // A scan that the server offers. Each chunk has `chunk_points` readings, except perhaps the last.
-pub data Offer is Json { id: Name, sweep: Sweep, chunk_points: Points }
+pub data Offer is Json { id: ScanId, sweep: Sweep, chunk_points: Points }
 
 data Listing is Json { scans: List<Offer> }
 

@@ -69,6 +69,13 @@ test "a listing with an impossible sweep is malformed" {
   _ = converse([ok(listing)], server => { expect server.list_scans("s") fails Loss.malformed })
 }
 
+test "a listing is malformed if an id could run as a formula or control the terminal" {
+  id = json.quote(each("", "=1+1", "-A1", "a;=1", "a\u{1b}[2J"))
+  shape = `"chunk_points": 2, "sweep": {"start_mv": -500, "step_mv": 10, "points": 5}`
+  listing = "\{\"scans\": [\{\"id\": {id}, {shape}\}]\}"
+  _ = converse([ok(listing)], server => { expect server.list_scans("s") fails Loss.malformed })
+}
+
 test "the chunks are fetched in order and joined" {
   script = [first_chunk(), middle_chunk(), last_chunk()]
   (scan, requests) = converse(script, server => server.pull("s", offer))

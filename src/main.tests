@@ -1,19 +1,181 @@
-// These tests run the real main on a simulated machine.
-import server/scenarios { CommandResult, run_command, write_file }
+// These tests run the real main on a simulated machine, against a fake instrument.
+import server/scenarios {
+  CommandResult, FakeResponse, PeerRequest, Peers, peer_address, run_command, set_peer,
+  start_command, write_file,
+}
 
 with scenarios
 
-fn with_tool(scene: fn()) { scenarios.run(main, autostart: false, scene) }
+// Every scan runs from -1200 to -50 mV in four chunks, and each chunk has one metal's peak.
+// The sample "weir" has two whole scans, "outfall" lacks its third chunk, and "empty" has no scans.
+shared type FakeInstrument {
+  min_spacing: Duration = 0s,
+  last_served: Moment = Moment.epoch(),
+  requests: Int = 0,
+  throttled: Int = 0,
+}
 
-test "a windows file that's missing or has an overlap is refused" {
+FakeInstrument is Peers {
+  fn respond(edit self, request: PeerRequest) -> FakeResponse {
+    @requests += 1
+    if request.at - @last_served < @min_spacing {
+      @throttled += 1
+      return FakeResponse { status: 429, headers: [("retry-after", "1")] }
+    }
+
+    @last_served = request.at
+    sample = request.query["sample"]
+    match request.route {
+      ["GET", "scans"] if sample == "weir" => listing(["1", "2"])
+      ["GET", "scans"] if sample == "outfall" => listing(["1"])
+      ["GET", "scans"] if sample == "empty" => listing([])
+      ["GET", "chunk"] => chunk(sample, number(request, "scan"), number(request, "index"))
+      else => FakeResponse { status: 404 }
+    }
+  }
+}
+
+with Peers = FakeInstrument {}
+
+fn number(request: PeerRequest, name: Str) -> Int {
+  request.query[name].to_int() else panic("the fake's scans and chunks are numbered")
+}
+
+fn listing(ids: [Str]) -> FakeResponse {
+  shape = `"chunk_points": 6, "sweep": {"start_mv": -1200, "step_mv": 50, "points": 24}`
+  offers = ids.map(id => "\{\"id\": \"{id}\", {shape}\}")
+  FakeResponse { body: "\{\"scans\": [{offers.join(", ")}]\}" }
+}
+
+fn chunk(sample: Str, scan: Int, index: Int) -> FakeResponse {
+  if sample == "outfall" and index == 2 { return FakeResponse { status: 404 } }
+  currents = [7, 7, 7 + 10 * scan + index, 7, 7, 7]
+  FakeResponse { body: "\{\"start_mv\": {-1200 + 300 * index}, \"currents_na\": {currents}\}" }
+}
+
+const windows_file = """
+  metal,from_mv,to_mv
+  zinc,-1200,-950
+  cadmium,-900,-650
+  lead,-600,-350
+  copper,-300,-50
+  """
+
+fn with_tool(scene: fn()) {
+  variables: [Str] = ["INSTRUMENT_URL={peer_address("instrument")}"]
+  scenarios.run(
+    main,
+    autostart: false,
+    settings: variables,
+    files: [("w.csv", windows_file)],
+    scene,
+  )
+}
+
+const weir_report = """
+  sample,scan,metal,finding,potential_mv,height_na,area_na_mv,from_mv,to_mv,reason
+  weir,1,zinc,peak,-1100.000,10.000,500.000000,-1150.000,-1050.000,
+  weir,1,cadmium,peak,-800.000,11.000,550.000000,-850.000,-750.000,
+  weir,1,lead,peak,-500.000,12.000,600.000000,-550.000,-450.000,
+  weir,1,copper,peak,-200.000,13.000,650.000000,-250.000,-150.000,
+  weir,2,zinc,peak,-1100.000,20.000,1000.000000,-1150.000,-1050.000,
+  weir,2,cadmium,peak,-800.000,21.000,1050.000000,-850.000,-750.000,
+  weir,2,lead,peak,-500.000,22.000,1100.000000,-550.000,-450.000,
+  weir,2,copper,peak,-200.000,23.000,1150.000000,-250.000,-150.000,
+
+  """
+
+test "every scan of a sample is measured" {
   with_tool(() => {
-    expect run_command("w.csv")
-      == CommandResult { exit_code: 2, stderr: "peak-puller: \"w.csv\": no such file or folder\n" }
+    expect run_command("w.csv weir") == CommandResult { stdout: weir_report }
+  })
+}
+
+test "a missing chunk is reported, and costs only the metal in it" {
+  with_tool(() => {
+    expect run_command("w.csv weir outfall") == CommandResult {
+      exit_code: 1,
+      stdout: weir_report + """
+        outfall,1,,gap,,,,-600.000,-350.000,missing on the server
+        outfall,1,zinc,peak,-1100.000,10.000,500.000000,-1150.000,-1050.000,
+        outfall,1,cadmium,peak,-800.000,11.000,550.000000,-850.000,-750.000,
+        outfall,1,lead,not_measured,,,,-600.000,-350.000,the window has a gap
+        outfall,1,copper,peak,-200.000,13.000,650.000000,-250.000,-150.000,
+
+        """,
+      stderr: "peak-puller: incomplete: see 2 rows marked gap or not_measured\n",
+    }
+  })
+}
+
+test "a sample that's unknown or has no scans is reported, and the batch goes on" {
+  with_tool(() => {
+    write_file("w.csv", "metal,from_mv,to_mv\nlead,-600,-350\n")
+    outcome = run_command("w.csv typo empty weir")
+    expect outcome.exit_code == 1
+    expect outcome.stdout.lines()[1..] == [
+      "typo,,lead,not_measured,,,,-600.000,-350.000,no list of scans: missing on the server",
+      "empty,,lead,not_measured,,,,-600.000,-350.000,the sample has no scans",
+      "weir,1,lead,peak,-500.000,12.000,600.000000,-550.000,-450.000,",
+      "weir,2,lead,peak,-500.000,22.000,1100.000000,-550.000,-450.000,",
+    ]
+  })
+}
+
+test "a long enough interval avoids the throttle, and a shorter one loses nothing to it" {
+  with_tool(() => {
+    Peers.min_spacing = 1s
+    expect run_command("--interval 1s w.csv weir") == CommandResult { stdout: weir_report }
+    expect Peers.throttled == 0
+    expect run_command("w.csv weir") == CommandResult { stdout: weir_report }
+    expect Peers.throttled > 0
+  })
+}
+
+test "a server that keeps throttling is given up on after the chosen attempts" {
+  with_tool(() => {
+    Peers.min_spacing = 1h
+    outcome = run_command("--attempts 2 w.csv outfall")
+    expect outcome.exit_code == 1 and Peers.requests == 1 + 4 * 2
+    expect outcome.stdout.lines()[1]
+      == "outfall,1,,gap,,,,-1200.000,-50.000,still throttled at the last attempt"
+    expect outcome.stdout.count("the window has a gap") == 4
+  })
+}
+
+test "a windows file that's missing or has an overlap is refused before anything is fetched" {
+  with_tool(() => {
+    expect run_command("x.csv weir")
+      == CommandResult { exit_code: 2, stderr: "peak-puller: \"x.csv\": no such file or folder\n" }
 
     write_file("w.csv", "metal,from_mv,to_mv\nlead,-550,-300\ncopper,-310,0\n")
-    expect run_command("w.csv") == CommandResult {
+    expect run_command("w.csv weir") == CommandResult {
       exit_code: 2,
       stderr: "peak-puller: w.csv: the windows of lead (-550.000 to -300.000 mV) and copper (-310.000 to 0.000 mV) overlap\n",
     }
+
+    expect Peers.requests == 0
+  })
+}
+
+test "a wrong command line is refused" {
+  with_tool(() => {
+    arguments = each("w.csv", "w.csv ''", "--interval 0s w.csv weir", "--attempts 0 w.csv weir")
+    expect run_command(arguments).exit_code == 2 and Peers.requests == 0
+  })
+}
+
+test "the server's address is needed" {
+  scenarios.run(main, autostart: false, files: [("w.csv", windows_file)], () => {
+    expect run_command("w.csv weir")
+      == CommandResult { exit_code: 2, stderr: "peak-puller: INSTRUMENT_URL isn't set\n" }
+  })
+}
+
+test "a report that can't be written ends the run with 3" {
+  with_tool(() => {
+    process = start_command("w.csv weir")
+    process.close_output()
+    expect process.wait_for_exit(1m) == 3
   })
 }

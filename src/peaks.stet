@@ -69,7 +69,7 @@ spec fn is_scanned(sweep: Sweep, low: Potential, high: Potential) -> Bool {
   position(sweep, 0) <= low.units and high.units <= position(sweep, sweep.points - 1)
 }
 
-spec fn has_gap(scan: Scan, low: Potential, high: Potential) -> Bool {
+pub spec fn has_gap(scan: Scan, low: Potential, high: Potential) -> Bool {
   any index in 0..scan.readings.size {
     low.units <= position(scan.sweep, index) <= high.units and scan.readings[index] is :lost(_)
   }

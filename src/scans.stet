@@ -2,6 +2,16 @@
 import json { Json }
 import ./units { Current, Millivolts, Potential }
 
+// The server chooses an id and the report prints it, so it mustn't hold a formula or an escape
+// code.
+pub type ScanId = Text where is_scan_id(it), "must be a letter or digit, then those or . _ : -"
+
+fn is_scan_id(text: Str) -> Bool {
+  first = text.get(0) else return false
+  (first.is_letter() or first.is_digit())
+    and text.bytes.all(byte => byte.is_letter() or byte.is_digit() or "._:-".has(byte))
+}
+
 // The potentials at which a scan was read, which rise from `start` in equal steps.
 pub data Sweep { start: Potential, step: Step, points: Points }
   where start.units + step.units * (points - 1) <= 10_000_000, "the sweep goes past 10,000 mV"

@@ -1,0 +1,125 @@
+// The report, which is CSV with a row for each gap and for each metal in each scan.
+import csv
+import ./peaks { Obstacle }
+import ./scans { Loss, Scan, ScanId }
+import ./units { Area, Nanoamps, Potential }
+import ./windows { Metal, Window, Windows }
+
+pub type Finding = peak | no_peak | not_measured | gap
+
+// `from_mv` and `to_mv` are a peak's feet, a gap's first and last steps, or else the window's ends.
+pub data Row is csv.Csv {
+  sample: Text,
+  scan: ScanId? = none,
+  metal: Metal? = none,
+  finding: Finding,
+  potential_mv: Potential? = none,
+  height_na: Nanoamps? = none,
+  area_na_mv: Area? = none,
+  from_mv: Potential,
+  to_mv: Potential,
+  reason: Text? = none,
+}
+
+pub fn Row.is_shortfall(self) -> Bool {
+  match @finding {
+    :peak | :no_peak => false
+    :not_measured | :gap => true
+  }
+}
+
+pub fn scan_rows(sample: Str, scan_id: ScanId, scan: Scan, windows: Windows) -> List<Row> {
+  gap_rows = scan.gaps().map(gap => Row {
+    sample,
+    scan: scan_id,
+    finding: :gap,
+    from_mv: scan.sweep.potential(gap.first),
+    to_mv: scan.sweep.potential(gap.last),
+    reason: explain_loss(gap.loss),
+  })
+
+  gap_rows + windows.all.map(window => metal_row(sample, scan_id, scan, window))
+}
+
+fn metal_row(sample: Str, scan_id: ScanId, scan: Scan, window: Window) -> Row {
+  // The rules about a peak hold of the row that reports it, and no other row has a measurement.
+  claim result.metal == window.metal
+  claim if result.finding == :peak {
+    result.potential_mv is some(top)
+      and window.low <= result.from_mv < top < result.to_mv <= window.high
+      and not peaks.has_gap(scan, result.from_mv, result.to_mv)
+      and result.area_na_mv is some(area)
+      and area > 0
+  } else {
+    result.potential_mv is none and result.height_na is none and result.area_na_mv is none
+  }
+
+  row = Row { ..window_row(sample, window), scan: scan_id }
+  match peaks.measure(scan, window) {
+    :peak(peak) => Row {
+      ..row,
+      finding: :peak,
+      potential_mv: peak.potential,
+      height_na: peak.height,
+      area_na_mv: peak.area,
+      from_mv: peak.low,
+      to_mv: peak.high,
+    }
+    :no_peak => Row { ..row, finding: :no_peak }
+    :not_measured(obstacle) => Row { ..row, reason: explain_obstacle(obstacle, scan) }
+  }
+}
+
+// The rows for a sample with no scan to measure. `loss` is none if the server listed no scans.
+pub fn unscanned_rows(sample: Str, loss: Loss?, windows: Windows) -> List<Row> {
+  reason = if loss is some(cause) {
+    "no list of scans: {explain_loss(cause)}"
+  } else {
+    "the sample has no scans"
+  }
+
+  windows.all.map(window => Row { ..window_row(sample, window), reason })
+}
+
+fn window_row(sample: Str, window: Window) -> Row {
+  Row {
+    sample,
+    metal: window.metal,
+    finding: :not_measured,
+    from_mv: window.low,
+    to_mv: window.high,
+  }
+}
+
+fn explain_obstacle(obstacle: Obstacle, scan: Scan) -> Text {
+  match obstacle {
+    :gap => "the window has a gap"
+    :outside_scan => "the scan only covers {scan.sweep.start} to {scan.sweep.end()} mV"
+    :too_few_readings => "the window has too few readings"
+  }
+}
+
+fn explain_loss(loss: Loss) -> Text {
+  match loss {
+    :missing => "missing on the server"
+    :throttled => "still throttled at the last attempt"
+    :status(status) => "the server answered with status {status}"
+    :no_answer => "no answer from the server"
+    :malformed => "the server's answer was malformed"
+    :too_large => "the server's answer was too large"
+    :not_sendable => "the request couldn't be sent as written"
+  }
+}
+
+pub fn header() -> Text { "{csv.column_names<Row>().join(",")}\n" }
+
+pub fn encode(rows: [Row]) -> Text {
+  // The server's only text here is a ScanId, which a spreadsheet can't run as a formula.
+  var writer = csv.Writer.for_programs(',', line_ending: :lf)
+  writer.use_header(csv.column_names<Row>())
+  for row in rows {
+    writer.write_record(row) catch _ { panic("every field of a Row fits a cell") }
+  }
+
+  writer.take_text()
+}
