@@ -1,4 +1,5 @@
 // These tests run the real main on a simulated machine, against a fake instrument.
+import tasks
 import server/scenarios {
   CommandResult, FakeResponse, PeerRequest, Peers, peer_address, run_command, set_peer,
   start_command, write_file,
@@ -177,5 +178,40 @@ test "a report that can't be written ends the run with 3" {
     process = start_command("w.csv weir")
     process.close_output()
     expect process.wait_for_exit(1m) == 3
+  })
+}
+
+// Each metal has either its true row, or a row that admits a shortfall, as the exit code does too.
+fn expect_honest(outcome: CommandResult) {
+  rows = outcome.stdout.lines()
+  truth = weir_report.lines()
+  expect outcome.exit_code == if outcome.stdout == weir_report { 0 } else { 1 }
+  if rows[1].contains("no list of scans") {
+    expect rows.size == 5 and rows[1..].all(row => row.contains(",not_measured,,,,"))
+    return
+  }
+
+  metal_rows = rows.filter(row => not row.contains(",,gap,"))
+  expect metal_rows.size == truth.size
+  for index, row in metal_rows {
+    if row == truth[index] { continue }
+    cells = truth[index].split(',').list()
+    expect row.starts_with("weir,{cells[1]},{cells[2]},not_measured,,,,")
+    expect rows.any(other => other.starts_with("weir,{cells[1]},,gap,"))
+  }
+}
+
+test "whatever the network and the server do, no peak is wrong and no loss is hidden" {
+  with_tool(() => {
+    set_peer("instrument", :flaky(40))
+    expect_honest(simulate(only: [], () => run_command("--attempts 2 w.csv weir")))
+  })
+}
+
+test "two chemists who share the throttle both get honest reports" {
+  with_tool(() => {
+    Peers.min_spacing = 200ms
+    for outcome in tasks.map_index(2, _ => run_command("w.csv weir")) { expect_honest(outcome) }
+    expect Peers.throttled > 0
   })
 }
