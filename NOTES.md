@@ -19,4 +19,21 @@
 5. Nothing goes missing silently: every gap is reported, and so is every metal that couldn't be
    measured.
 6. The server is never asked faster than the chemist allowed, nor before a wait that it asked for is
-   over.
+   over. A wait of more than a day is cut to a day.
+
+## Other rules
+- A metal may be left out of the windows file, and is then left out of the report. It can't be
+  listed twice, and the file needs at least one window.
+- If two readings are equally high above the baseline, the lower potential is the peak's top.
+- Only a window's tallest peak is reported. Another that's parted from it by a return to the
+  baseline adds nothing to its area.
+- A gap outside every window is still reported, and still makes the exit code 1.
+- A request is tried again after a 408, 429, 500, 502, 503 or 504, a broken connection, or 10 s
+  without an answer. The waits double from about 1 s to 30 s, or are longer if Retry-After says so.
+- A chunk that failed doesn't stop the run: every later chunk still gets all of its attempts.
+- A malformed answer isn't asked for again. None of a malformed chunk is used, and one malformed
+  scan in a sample's list leaves that whole sample unmeasured.
+- A sample whose scans can't be listed, or that has none, gets a `not_measured` row for each metal.
+- Samples are reported in the order given, and scans in the server's order. A scan's gaps come
+  first, and then its metals in the order of the windows file.
+- `--interval` paces one run. Runs at the same time don't share it.
