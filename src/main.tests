@@ -201,7 +201,18 @@ fn expect_honest(outcome: CommandResult) {
   }
 }
 
-test "whatever the network and the server do, no peak is wrong and no loss is hidden" {
+test "when the network fails, no peak is wrong and no loss is hidden" {
+  with_tool(() => {
+    expect_honest(
+      simulate(
+        only: [:lost_request, :lost_reply, :outage, :silence, :cut_short],
+        () => run_command("--attempts 2 w.csv weir"),
+      )
+    )
+  })
+}
+
+test "when the server is flaky, no peak is wrong and no loss is hidden" {
   with_tool(() => {
     set_peer("instrument", :flaky(40))
     expect_honest(simulate(only: [], () => run_command("--attempts 2 w.csv weir")))
