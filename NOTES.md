@@ -29,7 +29,10 @@
   baseline adds nothing to its area.
 - A gap outside every window is still reported, and still makes the exit code 1.
 - A request is tried again after a 408, 429, 500, 502, 503 or 504, a broken connection, or 10 s
-  without an answer. The waits double from about 1 s to 30 s, or are longer if Retry-After says so.
+  without a whole answer, unless the answer says `x-should-retry: false`. The waits double from
+  about 1 s to 30 s.
+- Retry-After holds back the next request, whatever the answer's status and whatever is asked next.
+  A 429 without one holds it back for 1 s.
 - A chunk that failed doesn't stop the run: every later chunk still gets all of its attempts.
 - A malformed answer isn't asked for again. None of a malformed chunk is used, and one malformed
   scan in a sample's list leaves that whole sample unmeasured.

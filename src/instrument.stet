@@ -1,32 +1,33 @@
 // The instrument's server. README.md describes its protocol.
 import json { Json }
 import rate_limit
-import web
+import web { SendResult }
+import ./pace { Turns }
 import ./scans { Loss, Points, Reading, Scan, ScanId, Sweep }
 import ./units { Current, Nanoamps, Potential }
 
-pub type Instrument { api: web.Client }
+pub type Instrument { api: web.Client, retry: web.Retry }
 
-pub type Interval = Duration where 1ms <= it <= 24h, "must be from 1ms to 24h"
 pub type Attempts = Int where it >= 1
 
-// Requests, including retries, are at least `interval` apart. When the server throttles one, the
-// client also holds back all later ones for as long as it was asked to.
-pub fn at(url: Url, interval: Interval, attempts: Attempts) -> Instrument {
+const answer_time_limit = 10s
+
+// Without `truncate_body`, an error whose body is cut off or too large would lose its Retry-After.
+const request = web.Request { max_body: 16 << 20, truncate_body: true }
+
+pub fn at(url: Url, attempts: Attempts) -> Instrument {
   retry = web.Retry {
     max_attempts: attempts,
     statuses: [408, 429, 500, 502, 503, 504],
     first_delay: 1s,
     max_delay: 30s,
-    time_limit: forever,  // Without this, the client gives up when it's asked to wait for minutes.
-    budget: false,  // The rate already spares the server, so every chunk gets all of its attempts.
+    respect_retry_after: false,  // `attempt` does that, since it has to after the last one too.
+    retry_truncated: true,
   }
-
-  max_rate = rate_limit.WindowLimit { n: 1, per: interval }
 
   // When a reused connection is dropped, the client may resend without waiting for its turn.
   network = web.Network { reuse: :never }
-  Instrument { api: web.Client { site: web.site(url), timeout: 10s, retry, max_rate, network } }
+  Instrument { api: web.Client { site: web.site(url), network }, retry }
 }
 
 // A scan that the server offers. Each chunk has `chunk_points` readings, except perhaps the last.
@@ -81,9 +82,10 @@ fn to_current(value: F64) -> Current {
 }
 
 fn Instrument.get<T: Json + Owned>(self, path: Url) -> T {
-  match @api.send(path, web.Request {}) {
+  match web.with_retries(request, @retry, () => @attempt(path)) {
     :response(response) => {
       if response.status != 200 { fail loss_for_status(response.status) }
+      if response.truncated { fail Loss.too_large }
       json.decode<T>(response.body) catch e {
         Log.line("peak-puller: the server's answer is malformed: {e}")
         fail Loss.malformed
@@ -93,6 +95,29 @@ fn Instrument.get<T: Json + Owned>(self, path: Url) -> T {
     :invalid(_) => fail Loss.not_sendable
     :not_sent(_) | :lost(_) | :truncated(_, _) | :timed_out | :canceled(_) => fail Loss.no_answer
   }
+}
+
+// Sends a request once, in its turn, and holds back the next for as long as the answer asks. It
+// uses `open` because `send` drops the headers of a 2xx whose body breaks off.
+fn Instrument.attempt(self, path: Url) -> SendResult {
+  rate_limit.wait_for_turn(Turns) catch reason { return :not_sent(:no_turn(reason)) }
+  call = @api.open(path, request, time_limit: answer_time_limit) catch answer {
+    if answer is :response(response) { Turns.pause(pace.asked_wait(response, Clock.now())) }
+    return answer
+  }
+
+  Turns.pause(pace.asked_wait(call.response, Clock.now()))
+  :response(read_body(call)) catch answer { answer }
+}
+
+fn read_body(take call: web.Call) -> web.Response {
+  if call.response.content_length() is some(size) and size > request.max_body {
+    fail SendResult.too_large(call.response.status, :body)
+  }
+
+  var body = List<u8>(), piece = List<u8>()
+  while call.next(edit piece) { body.extend(piece) }
+  web.Response { ..call.response, body }
 }
 
 fn loss_for_status(status: u16) -> Loss {

@@ -2,8 +2,9 @@
 import client
 import fake_net
 import test_peers { Step, response_steps, with_peers }
+import time
 
-with fake_net, Http = client.new_pool(quiet: true)
+with fake_net, Http = client.new_pool(quiet: true), Turns = pace.turns(200ms)
 
 data Request { target: Text, at_ms: Int }
 
@@ -13,10 +14,10 @@ fn converse<R: Owned>(
   attempts: Attempts = 3,
   program: concurrent fn(Instrument) -> R,
 ) -> (R, List<Request>) {
-  instrument = at("http://instrument:80", interval: 200ms, attempts)
+  instrument = at("http://instrument:80", attempts)
   var requests = List<Request>()
   run = with_peers(
-    1h,
+    100h,
     [test_peers.Server { port: 80 }],
     [],
     (event, received) => {
@@ -114,6 +115,21 @@ test "a chunk that's too large to accept leaves a gap" {
   expect middle_after([[test_peers.send(5, head)]]) == both_lost(:too_large)
 }
 
+test "an answer with no length may be 16 MiB, and no more" {
+  (size, readings) = each(
+    (16 << 20, [Reading.fetched(3), :fetched(4)]),
+    ((16 << 20) + 1, [Reading.lost(:too_large), :lost(:too_large)]),
+  )
+  start = `{"start_mv": -480, "currents_na": [3, 4]}`
+  body = start + " ".repeat(size - start.size)
+  expect middle_after([answer(200, "connection: close", "\r\n{body}")]) == readings
+}
+
+// `rest` is all that follows the given headers.
+fn answer(code: Int, headers: Str, rest: Str = "content-length: 0\r\n\r\n") -> List<Step> {
+  [test_peers.send(5, "HTTP/1.1 {code} Status\r\n{headers}\r\n{rest}"), Step { action: :close }]
+}
+
 fn throttle(seconds: Int) -> List<Step> {
   head = "HTTP/1.1 429 Too Many Requests\r\nretry-after: {seconds}\r\ncontent-length: 0\r\n\r\n"
   [test_peers.send(5, head)]
@@ -144,9 +160,12 @@ fn setbacks() -> List<(List<Step>, Loss)> {
   silence = List<Step>()
   [
     (throttle(2), :throttled),
+    (status(408), :status(408)),
     (status(429), :throttled),
     (status(500), :status(500)),
+    (status(502), :status(502)),
     (status(503), :status(503)),
+    (status(504), :status(504)),
     ([Step { action: :reset }], :no_answer),
     ([test_peers.send(5, cut_off), Step { action: :close }], :no_answer),
     (silence, :no_answer),
@@ -177,4 +196,86 @@ test "a request that's dropped isn't sent again out of turn" {
 
 test "a long wait doesn't cost a chunk its remaining attempts" {
   expect middle_after([throttle(3000), middle_chunk()]) == [:fetched(3), :fetched(4)]
+}
+
+const retried_statuses = [408, 429, 500, 502, 503, 504]
+
+// Whether a wait is as long as it should be, and longer only by the time that messages take.
+fn lasts(wait_ms: Int, expected: Duration) -> Bool { 0 <= wait_ms - expected.ms() <= 50 }
+
+// Returns the waits after both attempts at a chunk that gets this reply twice.
+fn waits_after_twice(reply: List<Step>) -> List<Int> {
+  copy waits([first_chunk(), reply, reply, last_chunk()], attempts: 2)[1..]
+}
+
+test "a wait holds back both the retry and the next chunk, whatever the status" {
+  reply = answer(each(retried_statuses), "retry-after: 3")
+  expect waits_after_twice(reply).all(wait => lasts(wait, 3s))
+}
+
+test "a wait holds back the next chunk after an answer that isn't retried" {
+  reply = answer(each(200, 204, 302, 403, 404, 501), "retry-after: 3")
+  expect lasts(waits([first_chunk(), reply, last_chunk()])[1], 3s)
+}
+
+test "a wait is kept when the answer's body is cut off or too large" {
+  cut_off = answer(each(200, 429, 500), "retry-after: 3", "content-length: 9\r\n\r\nab")
+  expect waits_after_twice(cut_off).all(wait => lasts(wait, 3s))
+
+  too_large = answer(each(200, 403), "retry-after: 3", "content-length: 99999999\r\n\r\nab")
+  expect lasts(waits([first_chunk(), too_large, last_chunk()])[1], 3s)
+}
+
+test "a wait is kept when the answer's body stalls" {
+  stalled = answer(each(200, 429, 500), "retry-after: 60", "content-length: 9\r\n\r\nab")[..1]
+  expect waits_after_twice(copy stalled).all(wait => 60_000 <= wait <= 70_050)
+}
+
+test "an answer that trickles in is given up on after 10 s" {
+  head = test_peers.send(5, "HTTP/1.1 200 OK\r\ncontent-length: 9\r\n\r\n")
+  trickle: List<Step> = [head, test_peers.send(4000, " "), test_peers.send(4000, " ")]
+  expect lasts(waits([first_chunk(), trickle, last_chunk()], attempts: 1)[1], 10s)
+}
+
+test "a wait that came with a list of scans holds back the next sample" {
+  replies = [answer(500, "retry-after: 3"), status(404)]
+  (_, requests) = converse(replies, attempts: 1, server => {
+    expect server.list_scans("a") fails Loss.status(500)
+    expect server.list_scans("b") fails Loss.missing
+  })
+
+  expect lasts(requests[1].at_ms - requests[0].at_ms, 3s)
+}
+
+test "a wait may last until a date" {
+  start = Clock.now()
+  until = Moment.from_seconds(start.seconds() + 60)
+  reply = answer(each(retried_statuses), "retry-after: {time.format_http(until)}")
+  script = [reply, middle_chunk(), last_chunk()]
+  (_, requests) = converse(script, attempts: 1, server => server.pull("s", offer))
+  expect lasts(requests[1].at_ms, until - start)
+}
+
+test "a wait of more than a day is cut to a day" {
+  asked = each("86400", "86401", "99999999999999999999999999", "Fri, 31 Dec 9999 23:59:59 GMT")
+  reply = answer(each(429, 500), "retry-after: {asked}")
+  expect waits_after_twice(reply).all(wait => lasts(wait, 24h))
+}
+
+test "a wait that's over or unreadable doesn't shorten the interval" {
+  asked = each("0", "-5", "soon", "Sun, 06 Nov 1994 08:49:37 GMT")
+  reply = answer(503, "retry-after: {asked}")
+  expect lasts(waits([first_chunk(), reply, last_chunk()], attempts: 1)[1], 200ms)
+}
+
+test "a 429 that doesn't say how long to wait holds back the next chunk for a second" {
+  expect lasts(waits([first_chunk(), status(429), last_chunk()], attempts: 1)[1], 1s)
+}
+
+test "the waits between attempts double from 1 s to 30 s, less up to half" {
+  script = List.filled(8, status(500)) + [middle_chunk(), last_chunk()]
+  between = waits(script, attempts: 8)
+  for index, seconds in [1, 2, 4, 8, 16, 30, 30] {
+    expect 500 * seconds <= between[index] <= 1000 * seconds + 50
+  }
 }

@@ -6,15 +6,16 @@ import io
 import settings
 import system
 import ./instrument { Instrument }
+import ./pace
 import ./report { Row }
 import ./windows { Windows }
 
 // Pulls stripping scans from the server at INSTRUMENT_URL, and prints their metal peaks as CSV.
 data Options {
-  windows: cli.File,                      // a CSV file with the columns metal, from_mv and to_mv
-  samples: Samples,                       // the names of the batch's samples
-  interval: instrument.Interval = 250ms,  // the least time between two requests
-  attempts: instrument.Attempts = 5,      // how many times to ask for a chunk or a list of scans
+  windows: cli.File,                  // a CSV file with the columns metal, from_mv and to_mv
+  samples: Samples,                   // the names of the batch's samples
+  interval: pace.Interval = 250ms,    // the least time between two requests
+  attempts: instrument.Attempts = 5,  // how many times to ask for a chunk or a list of scans
 }
 
 type Sample = Text where not it.is_empty(), "can't be empty"
@@ -33,9 +34,7 @@ fn read_windows(file: Path) -> Windows {
 fn connect(options: Options) -> Instrument {
   setting = settings.url("INSTRUMENT_URL") catch e { fail Failure.bad_setup("{e}") }
   url = setting else fail Failure.bad_setup("INSTRUMENT_URL isn't set")
-  instrument.at(url, options.interval, options.attempts) catch e {
-    fail Failure.bad_setup("INSTRUMENT_URL: {e}")
-  }
+  instrument.at(url, options.attempts) catch e { fail Failure.bad_setup("INSTRUMENT_URL: {e}") }
 }
 
 // Passes on each scan's rows as soon as it's pulled, so that a run that's stopped keeps its
@@ -62,11 +61,13 @@ fn run(options: Options) {
 
   print(report.header())
   var shortfalls = 0
-  for sample in options.samples {
-    pull_sample(server, sample, chosen, rows => {
-      print(report.encode(rows))
-      shortfalls += rows.count(row => row.is_shortfall())
-    })
+  with pace.Turns = pace.turns(options.interval) {
+    for sample in options.samples {
+      pull_sample(server, sample, chosen, rows => {
+        print(report.encode(rows))
+        shortfalls += rows.count(row => row.is_shortfall())
+      })
+    }
   }
 
   if shortfalls > 0 {
