@@ -32,7 +32,8 @@
   without a whole answer, unless the answer says `x-should-retry: false`. The waits double from
   about 1 s to 30 s.
 - Retry-After holds back the next request, whatever the answer's status and whatever is asked next.
-  A 429 without one holds it back for 1 s.
+  A 429 without one holds it back for 1 s. A date is counted from the answer's Date header, or by
+  this machine's clock if there's none.
 - A chunk that failed doesn't stop the run: every later chunk still gets all of its attempts.
 - A malformed answer isn't asked for again. None of a malformed chunk is used, and one malformed
   scan in a sample's list leaves that whole sample unmeasured.

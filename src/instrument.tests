@@ -256,6 +256,13 @@ test "a wait may last until a date" {
   expect lasts(requests[1].at_ms, until - start)
 }
 
+test "a date is read by the server's clock, even if that's wrong" {
+  server_time = Clock.now() + each(-1h, 0s, 1h)
+  dates =
+    "date: {time.format_http(server_time)}\r\nretry-after: {time.format_http(server_time + 1m)}"
+  expect waits_after_twice(answer(each(429, 500), dates)).all(wait => lasts(wait, 1m))
+}
+
 test "a wait of more than a day is cut to a day" {
   asked = each("86400", "86401", "99999999999999999999999999", "Fri, 31 Dec 9999 23:59:59 GMT")
   reply = answer(each(429, 500), "retry-after: {asked}")

@@ -1,5 +1,6 @@
 // When the server may be asked again.
 import rate_limit
+import time
 import web { Response }
 
 pub type Interval = Duration where 1ms <= it <= 24h, "must be from 1ms to 24h"
@@ -18,6 +19,8 @@ const throttled_wait = 1s
 
 // Returns the wait that an answer asks for, whatever its status.
 pub fn asked_wait(response: Response, now: Moment) -> Duration {
-  if response.retry_after(now, longest_wait) is some(wait) { return wait }
+  // A date is by the server's clock, which may not agree with ours.
+  server_time = time.parse_http(response.header("date") else "", now) else now
+  if response.retry_after(server_time, longest_wait) is some(wait) { return wait }
   if response.status == 429 { throttled_wait } else { 0s }
 }
