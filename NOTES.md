@@ -40,4 +40,5 @@
 - A sample whose scans can't be listed, or that has none, gets a `not_measured` row for each metal.
 - Samples are reported in the order given, and scans in the server's order. A scan's gaps come
   first, and then its metals in the order of the windows file.
-- `--interval` paces one run. Runs at the same time don't share it.
+- `--interval` is counted from when a request was sent, however long it took to connect, and a tenth
+  more (up to 1 s) is left for it to arrive. It paces one run. Runs at the same time don't share it.

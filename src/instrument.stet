@@ -2,11 +2,11 @@
 import json { Json }
 import rate_limit
 import web { SendResult }
-import ./pace { Turns }
+import ./pace { Interval, Turns }
 import ./scans { Loss, Points, Reading, Scan, ScanId, Sweep }
 import ./units { Current, Nanoamps, Potential }
 
-pub type Instrument { api: web.Client, retry: web.Retry }
+pub type Instrument { api: web.Client, interval: Interval, retry: web.Retry }
 
 pub type Attempts = Int where it >= 1
 
@@ -15,7 +15,7 @@ const answer_time_limit = 10s
 // Without `truncate_body`, an error whose body is cut off or too large would lose its Retry-After.
 const request = web.Request { max_body: 16 << 20, truncate_body: true }
 
-pub fn at(url: Url, attempts: Attempts) -> Instrument {
+pub fn at(url: Url, interval: Interval, attempts: Attempts) -> Instrument {
   retry = web.Retry {
     max_attempts: attempts,
     statuses: [408, 429, 500, 502, 503, 504],
@@ -27,7 +27,7 @@ pub fn at(url: Url, attempts: Attempts) -> Instrument {
 
   // When a reused connection is dropped, the client may resend without waiting for its turn.
   network = web.Network { reuse: :never }
-  Instrument { api: web.Client { site: web.site(url), network }, retry }
+  Instrument { api: web.Client { site: web.site(url), network }, interval, retry }
 }
 
 // A scan that the server offers. Each chunk has `chunk_points` readings, except perhaps the last.
@@ -102,11 +102,11 @@ fn Instrument.get<T: Json + Owned>(self, path: Url) -> T {
 fn Instrument.attempt(self, path: Url) -> SendResult {
   rate_limit.wait_for_turn(Turns) catch reason { return :not_sent(:no_turn(reason)) }
   call = @api.open(path, request, time_limit: answer_time_limit) catch answer {
-    if answer is :response(response) { Turns.pause(pace.asked_wait(response, Clock.now())) }
+    pace.hold_back(answer, @interval)
     return answer
   }
 
-  Turns.pause(pace.asked_wait(call.response, Clock.now()))
+  pace.hold_back(:response(call.response), @interval)
   :response(read_body(call)) catch answer { answer }
 }
 

@@ -12,13 +12,14 @@ data Request { target: Text, at_ms: Int }
 fn converse<R: Owned>(
   replies: [List<Step>],
   attempts: Attempts = 3,
+  dials: [fake_net.ConnectOutcome] = [],
   program: concurrent fn(Instrument) -> R,
 ) -> (R, List<Request>) {
-  instrument = at("http://instrument:80", attempts)
+  instrument = at("http://instrument:80", interval: 200ms, attempts)
   var requests = List<Request>()
   run = with_peers(
     100h,
-    [test_peers.Server { port: 80 }],
+    [test_peers.Server { port: 80, dials: copy dials }],
     [],
     (event, received) => {
       message = test_peers.read_http_message(edit received) else return []
@@ -136,8 +137,12 @@ fn throttle(seconds: Int) -> List<Step> {
 }
 
 // Returns the milliseconds between each request and the next, in a pull that gets these replies.
-fn waits(replies: [List<Step>], attempts: Attempts = 3) -> List<Int> {
-  (_, requests) = converse(replies, attempts, server => server.pull("s", offer))
+fn waits(
+  replies: [List<Step>],
+  attempts: Attempts = 3,
+  dials: [fake_net.ConnectOutcome] = [],
+) -> List<Int> {
+  (_, requests) = converse(replies, attempts, dials, server => server.pull("s", offer))
   List.filled_by(requests.size - 1, index => requests[index + 1].at_ms - requests[index].at_ms)
 }
 
@@ -285,4 +290,64 @@ test "the waits between attempts double from 1 s to 30 s, less up to half" {
   for index, seconds in [1, 2, 4, 8, 16, 30, 30] {
     expect 500 * seconds <= between[index] <= 1000 * seconds + 50
   }
+}
+
+test "a request that's slow to connect isn't followed too closely by the next" {
+  reply = each(first_chunk(), status(404), [Step { action: :reset }])
+  script = [reply, middle_chunk(), last_chunk()]
+  expect lasts(waits(script, attempts: 1, dials: [:delay(1000), :delay(0)])[0], 200ms)
+}
+
+test "the time that the server takes to answer counts toward the interval" {
+  slow = response_steps(150, 404, "")
+  expect waits([slow, slow, slow]).all(wait => lasts(wait, 200ms))
+}
+
+type Delay = Int where 0 <= it <= 1500
+type Ending = whole | cut_off | dropped
+
+// One request's fate. `status` picks one of `all_statuses`.
+data Exchange {
+  connect_ms: Delay,
+  answer_ms: Delay,
+  status: u8,
+  retry_after_s: u8?,
+  ending: Ending,
+}
+
+const all_statuses = [200, 403, 404, 408, 410, 429, 500, 501, 502, 503, 504]
+
+fn Exchange.reply(self) -> List<Step> {
+  if @ending is :dropped { return [Step { after_ms: @answer_ms, action: :reset }] }
+  code = all_statuses[@status % all_statuses.size]
+  header = if @retry_after_s is some(seconds) { "retry-after: {seconds}\r\n" } else { "" }
+  length = if @ending is :whole { 2 } else { 9 }
+  text = "HTTP/1.1 {code} Status\r\n{header}content-length: {length}\r\n\r\nab"
+  [test_peers.send(@answer_ms, text), Step { action: :close }]
+}
+
+test "whatever the server does, it's never asked too soon" (exchanges: [Exchange; 6]) {
+  instrument = at("http://instrument:80", interval: 200ms, attempts: 2)
+  dials = exchanges.map(exchange => fake_net.ConnectOutcome.delay(exchange.connect_ms))
+  var requests = 0, earliest_ms = 0
+  run = with_peers(
+    1h,
+    [test_peers.Server { port: 80, dials }],
+    [],
+    (event, received) => {
+      _ = test_peers.read_http_message(edit received) else return []
+      expect event.at_ms >= earliest_ms
+
+      exchange = exchanges[requests]
+      requests += 1
+      earliest_ms = event.at_ms + 200
+      if exchange.ending is not :dropped and exchange.retry_after_s is some(seconds) {
+        earliest_ms = max(earliest_ms, event.at_ms + exchange.answer_ms + 1000 * Int(seconds))
+      }
+
+      exchange.reply()
+    },
+    () => instrument.pull("s", offer),
+  )
+  expect run.result is not none and requests >= 3
 }

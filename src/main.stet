@@ -34,7 +34,9 @@ fn read_windows(file: Path) -> Windows {
 fn connect(options: Options) -> Instrument {
   setting = settings.url("INSTRUMENT_URL") catch e { fail Failure.bad_setup("{e}") }
   url = setting else fail Failure.bad_setup("INSTRUMENT_URL isn't set")
-  instrument.at(url, options.attempts) catch e { fail Failure.bad_setup("INSTRUMENT_URL: {e}") }
+  instrument.at(url, options.interval, options.attempts) catch e {
+    fail Failure.bad_setup("INSTRUMENT_URL: {e}")
+  }
 }
 
 // Passes on each scan's rows as soon as it's pulled, so that a run that's stopped keeps its

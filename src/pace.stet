@@ -1,7 +1,7 @@
 // When the server may be asked again.
 import rate_limit
 import time
-import web { Response }
+import web { Response, SendResult }
 
 pub type Interval = Duration where 1ms <= it <= 24h, "must be from 1ms to 24h"
 
@@ -9,7 +9,23 @@ pub type Interval = Duration where 1ms <= it <= 24h, "must be from 1ms to 24h"
 pub shared port Turns = rate_limit.Limiter
 
 pub fn turns(interval: Interval) -> rate_limit.Limiter {
-  rate_limit.Limiter.new(rate_limit.WindowLimit { n: 1, per: interval })
+  rate_limit.Limiter.new(rate_limit.WindowLimit { n: 1, per: interval }, margin(interval))
+}
+
+// The time that a request is given to reach the server.
+fn margin(interval: Interval) -> Duration { min(interval / 10, 1s) }
+
+// Call this as soon as a request has been answered, or has failed.
+pub fn hold_back(answer: SendResult, interval: Interval) {
+  Turns.pause(pause_after(answer, interval, Clock.now()))
+}
+
+// A turn starts before connecting, which may be slow, so the interval is also counted from when the
+// request reached the server. With no response to say when that was, it's counted from now.
+fn pause_after(answer: SendResult, interval: Interval, now: Moment) -> Duration {
+  :response(response) = answer else return interval
+  since_arrival = max(response.timing.first_byte - margin(interval), 0s)
+  max(interval - since_arrival, asked_wait(response, now))
 }
 
 const longest_wait = 24h
@@ -18,7 +34,7 @@ const longest_wait = 24h
 const throttled_wait = 1s
 
 // Returns the wait that an answer asks for, whatever its status.
-pub fn asked_wait(response: Response, now: Moment) -> Duration {
+fn asked_wait(response: Response, now: Moment) -> Duration {
   // A date is by the server's clock, which may not agree with ours.
   server_time = time.parse_http(response.header("date") else "", now) else now
   if response.retry_after(server_time, longest_wait) is some(wait) { return wait }
