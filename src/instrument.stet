@@ -100,6 +100,20 @@ fn Instrument.get<T: Json + Owned>(self, path: Url) -> T {
 // Sends a request once, in its turn, and holds back the next for as long as the answer asks. It
 // uses `open` because `send` drops the headers of a 2xx whose body breaks off.
 fn Instrument.attempt(self, path: Url) -> SendResult {
+  claim web.Client.open.calls.size <= 1
+  claim before web.Client.open(_, _, _, _) { last rate_limit.wait_for_turn returned _ }
+
+  // However the request ends, its answer is used to hold back the next.
+  claim after web.Client.open(_, _, _, _) returned call {
+    any pace.hold_back(answer, _) returned _ {
+      answer is :response(response) and identical(response, call.response)
+    }
+  }
+
+  claim after web.Client.open(_, _, _, _) failed failure {
+    any pace.hold_back(answer, _) returned _ { identical(answer, failure) }
+  }
+
   rate_limit.wait_for_turn(Turns) catch reason { return :not_sent(:no_turn(reason)) }
   call = @api.open(path, request, time_limit: answer_time_limit) catch answer {
     pace.hold_back(answer, @interval)

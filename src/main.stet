@@ -10,6 +10,9 @@ import ./pace
 import ./report { Row }
 import ./windows { Windows }
 
+// No request can go round the pacing.
+claim never uses network except [instrument.Instrument.attempt]
+
 // Pulls stripping scans from the server at INSTRUMENT_URL, and prints their metal peaks as CSV.
 data Options {
   windows: cli.File,                  // a CSV file with the columns metal, from_mv and to_mv

@@ -17,12 +17,19 @@ fn margin(interval: Interval) -> Duration { min(interval / 10, 1s) }
 
 // Call this as soon as a request has been answered, or has failed.
 pub fn hold_back(answer: SendResult, interval: Interval) {
+  claim any Clock.now() returned now {
+    any Turns.pause(pause) returned _ { is_long_enough(pause, answer, now) }
+  }
+
   Turns.pause(pause_after(answer, interval, Clock.now()))
 }
 
 // A turn starts before connecting, which may be slow, so the interval is also counted from when the
 // request reached the server. With no response to say when that was, it's counted from now.
 fn pause_after(answer: SendResult, interval: Interval, now: Moment) -> Duration {
+  claim result <= 24h
+  claim is_long_enough(result, answer, now)
+
   :response(response) = answer else return interval
   since_arrival = max(response.timing.first_byte - margin(interval), 0s)
   max(interval - since_arrival, asked_wait(response, now))
@@ -39,4 +46,12 @@ fn asked_wait(response: Response, now: Moment) -> Duration {
   server_time = time.parse_http(response.header("date") else "", now) else now
   if response.retry_after(server_time, longest_wait) is some(wait) { return wait }
   if response.status == 429 { throttled_wait } else { 0s }
+}
+
+// Whether a pause covers the answer's Retry-After, or a day if that's shorter.
+spec fn is_long_enough(pause: Duration, answer: SendResult, now: Moment) -> Bool {
+  if answer is :response(response) {
+    sent_at = time.parse_http(response.header("date") else "", now) else now
+    if response.retry_after(sent_at, 24h) is some(asked) { pause >= asked }
+  }
 }
