@@ -3,7 +3,7 @@ import json { Json }
 import rate_limit
 import web { SendResult }
 import ./pace { Interval, Turns }
-import ./scans { Loss, Points, Reading, Scan, ScanId, Sweep }
+import ./scans { Loss, Points, Reading, Scan, ScanId, Sweep, position }
 import ./units { Current, Nanoamps, Potential }
 
 pub type Instrument { api: web.Client, interval: Interval, retry: web.Retry }
@@ -39,23 +39,79 @@ data Listing is Json { scans: List<Offer> }
 data Chunk is Json { start_mv: Potential, currents_na: List<F64?> }
 
 pub fn Instrument.list_scans(self, sample: Str) -> List<Offer> {
+  claim if succeeds {
+    any Instrument.get<Listing>(_, _) returned listing { listing.scans == result }
+  }
+
   @get<Listing>("/scans?sample={sample}").scans
 }
 
 // Asks for every chunk. One that can't be had leaves a gap, and the others are still fetched.
 pub fn Instrument.pull(self, sample: Str, offer: Offer) -> Scan {
+  claim result.sweep == offer.sweep
+
+  // Each of this scan's chunks is fetched once, in order, and together they cover its sweep.
+  claim before Instrument.fetch_chunk(_, of_sample, of_scan, index) {
+    of_sample == sample and of_scan == offer.id and index == Instrument.fetch_chunk.calls.size
+  }
+
+  claim Instrument.fetch_chunk.calls.size == offer.sweep.points.ceil_div(offer.chunk_points)
+
+  // A chunk's part of the scan is just what the server sent, or else is lost, with the reason.
+  claim every Instrument.fetch_chunk(_, _, _, index) returned chunk {
+    is_joined(result.readings, offer, index, chunk)
+  }
+
+  claim every Instrument.fetch_chunk(_, _, _, index) failed loss {
+    is_lost(result.readings, offer, index, loss)
+  }
+
+  // No current is made up, or moved to another potential.
+  claim every point, reading in result.readings {
+    if reading is :fetched(current) {
+      any Instrument.fetch_chunk(_, _, _, _) returned chunk {
+        was_sent(chunk, offer.sweep, point, current)
+      }
+    }
+  }
+
   sweep = offer.sweep
   var readings = List<Reading>()
   for index in 0..sweep.points.ceil_div(offer.chunk_points) {
+    invariant readings.size == min(index * offer.chunk_points, sweep.points)
+    invariant Instrument.fetch_chunk.calls.size == index
+    invariant every Instrument.fetch_chunk(_, _, _, done) returned chunk {
+      is_joined(readings, offer, done, chunk)
+    }
+
+    invariant every Instrument.fetch_chunk(_, _, _, done) failed loss {
+      is_lost(readings, offer, done, loss)
+    }
+
+    invariant every point, reading in readings {
+      if reading is :fetched(current) {
+        any Instrument.fetch_chunk(_, _, _, _) returned chunk {
+          was_sent(chunk, offer.sweep, point, current)
+        }
+      }
+    }
+
     start = sweep.potential(readings.size)
     count = min(offer.chunk_points, sweep.points - readings.size)
-    path: Url = "/chunk?sample={sample}&scan={offer.id}&index={index}"
-    readings.append(@get<Chunk>(path).readings(start, count) catch loss {
+    readings.append(@fetch_chunk(sample, offer.id, index).readings(start, count) catch loss {
       List.filled(count, Reading.lost(loss))
     })
   }
 
   Scan { sweep, readings }
+}
+
+fn Instrument.fetch_chunk(self, sample: Str, scan_id: Str, index: Int) -> Chunk {
+  claim if succeeds {
+    any Instrument.get<Chunk>(_, _) returned chunk { identical(chunk, result) }
+  }
+
+  @get<Chunk>("/chunk?sample={sample}&scan={scan_id}&index={index}")
 }
 
 // A chunk that starts elsewhere or has another size is refused whole, since its currents would land
@@ -64,6 +120,12 @@ fn Chunk.readings(self, start: Potential, count: Int) -> List<Reading> {
   claim if succeeds { @start_mv == start and result.size == count }
   claim if succeeds {
     every index, sent in @currents_na { (sent is none) == (result[index] is :lost(_)) }
+  }
+
+  claim if is_well_formed(self, start.units, count) {
+    succeeds and every index, sent in @currents_na { is_reading_of(sent, result[index]) }
+  } else {
+    fails Loss.malformed
   }
 
   if @start_mv != start or @currents_na.size != count { fail Loss.malformed }
@@ -82,6 +144,18 @@ fn to_current(value: F64) -> Current {
 }
 
 fn Instrument.get<T: Json + Owned>(self, path: Url) -> T {
+  // Only a whole answer with the status 200 is used.
+  claim if succeeds {
+    any web.with_retries(_, _, _) returned answer {
+      answer is :response(response)
+        and response.status == 200
+        and not response.truncated
+        and any json.decode<T>(text) returned decoded {
+          text == response.body and identical(decoded, result)
+        }
+    }
+  }
+
   match web.with_retries(request, @retry, () => @attempt(path)) {
     :response(response) => {
       if response.status != 200 { fail loss_for_status(response.status) }
@@ -139,5 +213,60 @@ fn loss_for_status(status: u16) -> Loss {
     404 | 410 => :missing
     429 => :throttled
     else => :status(status)
+  }
+}
+
+spec fn is_well_formed(chunk: Chunk, start: Int, count: Int) -> Bool {
+  chunk.start_mv.units == start
+    and chunk.currents_na.size == count
+    and every sent in chunk.currents_na {
+      if sent is some(value) {
+        Nanoamps.from_float(value, :half_even) is some(rounded)
+          and -100_000_000 <= rounded <= 100_000_000
+      }
+    }
+}
+
+spec fn is_reading_of(sent: F64?, reading: Reading) -> Bool {
+  if sent is some(value) {
+    reading is :fetched(current)
+      and Nanoamps.from_float(value, :half_even) is some(rounded)
+      and rounded == current
+  } else {
+    reading == :lost(:missing)
+  }
+}
+
+// The points of the sweep that the chunk with this index is for: the first, and the one after the
+// last.
+spec fn first_point(offer: Offer, index: Int) -> Int { index * offer.chunk_points }
+
+spec fn end_point(offer: Offer, index: Int) -> Int {
+  min((index + 1) * offer.chunk_points, offer.sweep.points)
+}
+
+spec fn is_lost(readings: [Reading], offer: Offer, index: Int, loss: Loss) -> Bool {
+  first = first_point(offer, index)
+  end = end_point(offer, index)
+  0 <= first < end <= readings.size and every point in first..end { readings[point] == :lost(loss) }
+}
+
+spec fn is_joined(readings: [Reading], offer: Offer, index: Int, chunk: Chunk) -> Bool {
+  first = first_point(offer, index)
+  end = end_point(offer, index)
+  if is_well_formed(chunk, position(offer.sweep, first), end - first) {
+    0 <= first < end <= readings.size and every point in first..end {
+      is_reading_of(chunk.currents_na[point - first], readings[point])
+    }
+  } else {
+    is_lost(readings, offer, index, :malformed)
+  }
+}
+
+// Whether a chunk gives this current for the potential of this point.
+spec fn was_sent(chunk: Chunk, sweep: Sweep, point: Int, current: Current) -> Bool {
+  any offset, sent in chunk.currents_na {
+    chunk.start_mv.units + sweep.step.units * offset == position(sweep, point)
+      and is_reading_of(sent, :fetched(current))
   }
 }

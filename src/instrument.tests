@@ -3,6 +3,7 @@ import client
 import fake_net
 import test_peers { Step, response_steps, with_peers }
 import time
+import ./units { Millivolts }
 
 with fake_net, Http = client.new_pool(quiet: true), Turns = pace.turns(200ms)
 
@@ -84,6 +85,45 @@ test "the chunks are fetched in order and joined" {
   expect scan.readings == [:fetched(1), :fetched(2), :fetched(3), :fetched(4), :fetched(5)]
   expect requests.map(request => request.target)
     == [0, 1, 2].map(index => "/chunk?sample=s&scan=a&index={index}")
+}
+
+type Few = Int where 1 <= it <= 9
+type StartUnits = Int where -9_000_000 <= it <= 9_000_000
+type StepUnits = Int where 1 <= it <= 100_000
+type Fate = sent | refused | shifted
+
+test "any sweep is joined from any size of chunk" (
+  start: StartUnits,
+  step: StepUnits,
+  points: Few,
+  chunk_points: Few,
+  fates: [Fate; 9],
+) {
+  var script = List<List<Step>>(), expected = List<Reading>()
+  for first in 0..points by chunk_points {
+    fate = fates[script.size]
+
+    // Each current is its point's number, so one that's out of place shows.
+    currents = List.filled_by(min(chunk_points, points - first), offset => first + offset)
+    start_mv = Millivolts.units(start + step * first + if fate is :shifted { 1 } else { 0 })
+    body = "\{\"start_mv\": {start_mv}, \"currents_na\": {currents}\}"
+    script.push(if fate is :refused { status(403) } else { ok(body) })
+    for current in currents {
+      expected.push(match fate {
+        :sent => :fetched(Current(current))
+        :refused => :lost(:status(403))
+        :shifted => :lost(:malformed)
+      })
+    }
+  }
+
+  sweep = Sweep { start: Millivolts.units(start), step: Millivolts.units(step), points }
+  (scan, requests) =
+    converse(script, server => server.pull("s", Offer { id: "a", sweep, chunk_points }))
+  expect scan == Scan { sweep, readings: expected }
+  for index, asked in requests {
+    expect asked.target == "/chunk?sample=s&scan=a&index={index}"
+  }
 }
 
 test "a chunk that's missing or refused leaves a gap, and the next is still fetched" {

@@ -1,5 +1,5 @@
 // Measures a metal's peak in its window of a scan.
-import ./scans { Scan, Sweep }
+import ./scans { Scan, Sweep, position }
 import ./units { Area, Current, Nanoamps, Potential }
 import ./windows { Window }
 
@@ -62,8 +62,6 @@ pub fn measure(scan: Scan, window: Window) -> Outcome {
     high: sweep.potential(first + hump.right),
   })
 }
-
-spec fn position(sweep: Sweep, index: Int) -> Int { sweep.start.units + sweep.step.units * index }
 
 spec fn is_scanned(sweep: Sweep, low: Potential, high: Potential) -> Bool {
   position(sweep, 0) <= low.units and high.units <= position(sweep, sweep.points - 1)

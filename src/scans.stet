@@ -23,6 +23,11 @@ pub type Step = Millivolts where 0 < it <= 20_000
 // The upper limit is the whole range of Potential, in the smallest steps.
 pub type Points = Int where 1 <= it <= 20_000_001
 
+// A reading's potential, in a Potential's units.
+pub spec fn position(sweep: Sweep, index: Int) -> Int {
+  sweep.start.units + sweep.step.units * index
+}
+
 pub fn Sweep.potential(self, index: Int) -> Potential {
   require 0 <= index < @points
   claim result.units == @start.units + @step.units * index
