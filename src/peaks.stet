@@ -1,5 +1,6 @@
 // Measures a metal's peak in its window of a scan.
-import ./scans { Scan, Sweep, position }
+import ./peak_rules { has_gap, has_peak, is_measurable, is_scanned, is_true_peak }
+import ./scans { Scan }
 import ./units { Area, Current, Nanoamps, Potential }
 import ./windows { Window }
 
@@ -36,13 +37,34 @@ pub fn measure(scan: Scan, window: Window) -> Outcome {
   claim (result is :not_measured(:outside_scan)) == not is_covered
   claim (result is :not_measured(:gap)) == (is_covered and has_gap(scan, window.low, window.high))
 
+  // Any other window with enough readings is measured, by README.md's rules.
+  claim (result is :not_measured(_)) == not is_measurable(scan, window)
+  claim if result is :no_peak { not has_peak(scan, window) }
+  claim if result is :peak(peak) { is_true_peak(scan, window, peak) }
+
+  // However it's worked out, the area is no less than a spike's, and fits in the box around the
+  // peak.
+  claim if result is :peak(peak) {
+    peak.height.units * scan.sweep.step.units <= peak.area.units
+      and peak.area.units <= peak.height.units * (peak.high.units - peak.low.units)
+  }
+
+  claim never panics
+
   sweep = scan.sweep
   if window.low < sweep.start or window.high > sweep.end() { return :not_measured(:outside_scan) }
 
   // A gap anywhere in the window could hide a taller peak, so all of its readings are needed.
   (first, end) = sweep.indexes_between(window.low, window.high)
   var currents = List<Current>()
+  prove first == peak_rules.first_inside(sweep, window)
+    and end == peak_rules.last_inside(sweep, window) + 1
   for index in first..end {
+    invariant currents.size == index - first
+    invariant every offset, current in currents {
+      current.units == peak_rules.current_at(scan, first + offset)
+    }
+
     :fetched(current) = scan.readings[index] else return :not_measured(:gap)
     currents.push(current)
   }
@@ -50,10 +72,31 @@ pub fn measure(scan: Scan, window: Window) -> Outcome {
   if currents.size < min_readings { return :not_measured(:too_few_readings) }
 
   heights = subtract_baseline(currents)
+  prove every offset, height in heights {
+    height.units == peak_rules.height_at(scan, window, first + offset)
+  }
+
+  prove every index in first..end {
+    heights[index - first].units == peak_rules.height_at(scan, window, index)
+  }
+
   hump = tallest_hump(heights) else return :no_peak
 
   // This is the trapezoid rule, with both feet on the baseline.
+  spec inner = heights[hump.left + 1..hump.right]
+  spec tallest = heights[hump.top].units
+  prove tallest <= 200_000_000_000
+  prove every height in inner { 0 < height.units <= tallest }
+  proof sum_bounds(inner, height => height.units, 0, tallest)
+  proof fits_box(
+    inner.sum(height => height.units),
+    tallest,
+    hump.right - hump.left,
+    sweep.step.units,
+  )
+  prove (hump.right - hump.left) * sweep.step.units <= 20_000_000
   total = heights[hump.left + 1..hump.right].sum()
+  proof trapezoids(scan, window, heights, first, hump.left, hump.right)
   :peak(Peak {
     potential: sweep.potential(first + hump.top),
     height: heights[hump.top],
@@ -63,21 +106,22 @@ pub fn measure(scan: Scan, window: Window) -> Outcome {
   })
 }
 
-spec fn is_scanned(sweep: Sweep, low: Potential, high: Potential) -> Bool {
-  position(sweep, 0) <= low.units and high.units <= position(sweep, sweep.points - 1)
-}
-
-pub spec fn has_gap(scan: Scan, low: Potential, high: Potential) -> Bool {
-  any index in 0..scan.readings.size {
-    low.units <= position(scan.sweep, index) <= high.units and scan.readings[index] is :lost(_)
-  }
-}
-
 // Returns each current's height above the straight line through the first and the last. The line is
 // rounded to the nearest 0.001 nA.
 fn subtract_baseline(currents: [Current]) -> List<Nanoamps> {
   require currents.size >= 2
   claim result.size == currents.size and result[0] == 0 and result[result.size - 1] == 0
+  claim every index, height in result {
+    height.units
+      == currents[index].units
+        - currents[0].units
+        - peak_rules.nearest(
+          (currents[currents.size - 1].units - currents[0].units) * index,
+          currents.size - 1,
+        )
+  }
+
+  claim every height in result { height <= 200_000_000 }
 
   last = currents.size - 1
   rise: Nanoamps = currents[last] - currents[0]
@@ -98,6 +142,7 @@ fn tallest_hump(heights: [Nanoamps]) -> Hump? {
   claim if result is some(hump) {
     hump.left < hump.top < hump.right < heights.size
       and heights.all(height => height <= heights[hump.top])
+      and heights[..hump.top].all(height => height < heights[hump.top])
       and heights[hump.left] <= 0
       and heights[hump.right] <= 0
       and every index in hump.left + 1..hump.right { heights[index] > 0 }
@@ -114,4 +159,33 @@ fn tallest_hump(heights: [Nanoamps]) -> Hump? {
   while heights[left] > 0 { left -= 1 }
   while heights[right] > 0 { right += 1 }
   Hump { left, top, right }
+}
+
+// Each height between two feet is a side of two trapezoids.
+proof fn trapezoids(
+  scan: Scan,
+  window: Window,
+  heights: [Nanoamps],
+  first: Int,
+  left: Int,
+  right: Int,
+) {
+  require 0 <= left < right < heights.size and heights[left] <= 0
+  require every index in left + 1..right { heights[index] > 0 }
+  require every offset, height in heights {
+    height.units == peak_rules.height_at(scan, window, first + offset)
+  }
+
+  claim peak_rules.side_lengths(scan, window, first + left, first + right)
+    == 2 * heights[left + 1..right].sum(height => height.units) + max(heights[right].units, 0)
+
+  if right > left + 1 { trapezoids(scan, window, heights, first, left, right - 1) }
+}
+
+proof fn fits_box(total: Int, height: Int, steps: Int, step: Int) {
+  require 0 <= total <= height * steps and step > 0 and steps > 0 and height > 0
+  claim total * step <= height * (steps * step)
+  claim if height <= 200_000_000_000 and steps * step <= 20_000_000 {
+    total <= total * step <= 4_000_000_000_000_000_000
+  }
 }

@@ -1,4 +1,4 @@
-import ./scans { Reading }
+import ./scans { Reading, Sweep }
 
 // The scan starts at -500 mV and rises in steps of 10 mV. A none is a reading that was lost.
 fn scan_of(currents: [Current?]) -> Scan {

@@ -1,5 +1,6 @@
 // The report, which is CSV with a row for each gap and for each metal in each scan.
 import csv
+import ./peak_rules
 import ./peaks { Obstacle }
 import ./scans { Loss, Scan, ScanId }
 import ./units { Area, Nanoamps, Potential }
@@ -47,7 +48,7 @@ fn metal_row(sample: Str, scan_id: ScanId, scan: Scan, window: Window) -> Row {
   claim if result.finding == :peak {
     result.potential_mv is some(top)
       and window.low <= result.from_mv < top < result.to_mv <= window.high
-      and not peaks.has_gap(scan, result.from_mv, result.to_mv)
+      and not peak_rules.has_gap(scan, result.from_mv, result.to_mv)
       and result.area_na_mv is some(area)
       and area > 0
   } else {
