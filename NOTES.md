@@ -25,6 +25,8 @@
 - A metal may be left out of the windows file, and is then left out of the report. It can't be
   listed twice, and the file needs at least one window.
 - If two readings are equally high above the baseline, the lower potential is the peak's top.
+- A baseline that's halfway between two multiples of 0.001 nA is rounded toward the window's last
+  reading.
 - Only a window's tallest peak is reported. Another that's parted from it by a return to the
   baseline adds nothing to its area.
 - A gap outside every window is still reported, and still makes the exit code 1.

@@ -1,12 +1,19 @@
 import ./scans { Reading, Sweep }
+import ./units { Millivolts }
 
-// The scan starts at -500 mV and rises in steps of 10 mV. A none is a reading that was lost.
-fn scan_of(currents: [Current?]) -> Scan {
-  readings = currents.map(current => {
+// A none is a reading that was lost.
+fn readings_of(currents: [Current?]) -> List<Reading> {
+  currents.map(current => {
     if current is some(value) { Reading.fetched(value) } else { Reading.lost(:missing) }
   })
+}
 
-  Scan { sweep: Sweep { start: -500, step: 10, points: currents.size }, readings }
+// The scan starts at -500 mV and rises in steps of 10 mV.
+fn scan_of(currents: [Current?]) -> Scan {
+  Scan {
+    sweep: Sweep { start: -500, step: 10, points: currents.size },
+    readings: readings_of(currents),
+  }
 }
 
 fn measured(currents: [Current?], low: Potential, high: Potential) -> Outcome {
@@ -63,25 +70,30 @@ test "the widest and tallest peak doesn't overflow" {
     is :peak(Peak { height: 200_000_000, area: 3_999_800_000_000, .. })
 }
 
-// A slow, plain reading of README.md's rules, in floats. The baseline is rounded as it says.
-fn model(currents: [Int?], low: Int, high: Int) -> Outcome {
-  if low < -500 or high > -500 + 10 * (currents.size - 1) { return :not_measured(:outside_scan) }
+test "a baseline that's halfway between two values is rounded toward its last reading" {
+  expect measured([0, 1, 0.001], -500, -480) is :peak(Peak { height: 0.999, .. })
+  expect measured([0.001, 1, 0], -500, -480) is :peak(Peak { height: 1, .. })
+}
+
+// A slow, plain reading of README.md's rules, in thousandths of a mV and of a nA.
+fn model(sweep: Sweep, currents: [Current?], window: Window) -> Outcome {
+  (low, high) = (window.low.units, window.high.units)
+  potentials = List.filled_by(currents.size, index => sweep.start.units + sweep.step.units * index)
+  if potentials.all(x => x > low) or potentials.all(x => x < high) {
+    return :not_measured(:outside_scan)
+  }
 
   var points = List<(Int, Int)>()
-  for index, current in currents {
-    potential = -500 + 10 * index
+  for index, potential in potentials {
     if potential < low or potential > high { continue }
-    points.push((potential, (current else return :not_measured(:gap)) * 1000))
+    points.push((potential, (currents[index] else return :not_measured(:gap)).units))
   }
 
   if points.size < 3 { return :not_measured(:too_few_readings) }
 
   (x0, y0) = points[0]
   (x1, y1) = points[points.size - 1]
-  above = points.map(((x, y)) => {
-    risen = (F64((y1 - y0) * (x - x0)) / F64(x1 - x0)).round().to_int() else panic("it's finite")
-    (x, y - y0 - risen)
-  })
+  above = points.map(((x, y)) => (x, y - y0 - rounded((y1 - y0) * (x - x0), x1 - x0)))
 
   (top, height) = above.sorted_by(((x, y)) => (-y, x))[0]
   if height <= 0 { return :no_peak }
@@ -89,30 +101,78 @@ fn model(currents: [Int?], low: Int, high: Int) -> Outcome {
   feet = above.filter(((_, y)) => y <= 0).map(((x, _)) => x)
   left = feet.filter(x => x < top).max() else panic("the first reading is a foot")
   right = feet.filter(x => x > top).min() else panic("the last reading is a foot")
-  outline = above.filter(((x, _)) => left <= x <= right).map(((_, y)) => max(y, 0))
-  var area = 0
-  for index in 1..outline.size { area += (outline[index - 1] + outline[index]) * 10_000 / 2 }
+  outline = above.filter(((x, _)) => left <= x <= right).map(((x, y)) => (x, max(y, 0)))
+  var twice_area = 0
+  for index in 1..outline.size {
+    (from, to) = (outline[index - 1], outline[index])
+    twice_area += (from.1 + to.1) * (to.0 - from.0)
+  }
 
   :peak(Peak {
-    potential: Potential(top),
+    potential: Millivolts.units(top),
     height: Nanoamps.units(height),
-    area: Area.units(area),
-    low: Potential(left),
-    high: Potential(right),
+    area: Area.units(twice_area / 2),
+    low: Millivolts.units(left),
+    high: Millivolts.units(right),
   })
+}
+
+fn rounded(numerator: Int, denominator: Int) -> Int {
+  is_half_or_more = 2 * (numerator % denominator).abs() >= denominator
+  numerator / denominator + if is_half_or_more { numerator.sign() } else { 0 }
+}
+
+fn expect_agreement(sweep: Sweep, currents: [Current?], low: Potential, high: Potential) {
+  window = Window { metal: :lead, low, high }
+  expect measure(Scan { sweep, readings: readings_of(currents) }, window)
+    == model(sweep, currents, window)
 }
 
 type Level = Int where -9 <= it <= 9
 type Inset = Int where -1 <= it <= 30
 
 test "measuring agrees with the model" (levels: [Level; 12], lost: u8, left: Inset, right: Inset) {
-  var currents = List<Int?>()
+  var currents = List<Current?>()
   for index, level in levels {
-    currents.push(if index == lost { none } else { level })
+    currents.push(if index == lost { none } else { Current(level) })
   }
 
-  low = -500 + left
-  high = -390 - right
-  expect measured(currents.map(c => c.map(n => Current(n))), Potential(low), Potential(high))
-    == model(currents, low, high)
+  sweep = Sweep { start: -500, step: 10, points: 12 }
+  expect_agreement(sweep, currents, Potential(-500 + left), Potential(-390 - right))
+}
+
+type Start = Millivolts where -9000 <= it <= 0
+type AnyStep = Millivolts where 0 < it <= 500
+type Count = Int where 6 <= it <= 20
+
+// A window's end, in quarters of a step inside the scan's, and then moved by the least amount.
+data End { quarters: Quarters, nudge: Nudge }
+type Quarters = Int where 0 <= it <= 5
+type Nudge = Int where -1 <= it <= 1
+
+fn End.inset(self, step: Millivolts) -> Millivolts {
+  Millivolts.units(step.units * @quarters / 4 + @nudge)
+}
+
+test "measuring agrees with the model on any sweep" (
+  start: Start,
+  step: AnyStep,
+  points: Count,
+  values: [Current; 20],
+  lost: u8,
+  left: End,
+  right: End,
+) {
+  currents = List.filled_by(points, index => if index == lost { none } else { some(values[index]) })
+  sweep = Sweep { start, step, points }
+  expect_agreement(sweep, currents, start + left.inset(step), sweep.end() - right.inset(step))
+}
+
+test "measuring agrees with the model on every small scan with a fractional step" {
+  sweep = Sweep { start: -1.001, step: each(0.001, 0.333, 2.441), points: 5 }
+  for code in 0..4.pow(5) {
+    currents =
+      List.filled_by(5, index => some(Current(Nanoamps.units(code / 4.pow(index) % 4 - 1))))
+    expect_agreement(sweep, currents, sweep.start, sweep.end())
+  }
 }
