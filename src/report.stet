@@ -1,8 +1,8 @@
 // The report, which is CSV with a row for each gap and for each metal in each scan.
 import csv
 import ./peak_rules
-import ./peaks { Obstacle }
-import ./scans { Loss, Scan, ScanId }
+import ./peaks { Obstacle, Peak }
+import ./scans { Loss, Scan, ScanId, position }
 import ./units { Area, Nanoamps, Potential }
 import ./windows { Metal, Window, Windows }
 
@@ -23,6 +23,8 @@ pub data Row is csv.Csv {
 }
 
 pub fn Row.is_shortfall(self) -> Bool {
+  claim result == (@finding is :gap | :not_measured)
+
   match @finding {
     :peak | :no_peak => false
     :not_measured | :gap => true
@@ -30,6 +32,38 @@ pub fn Row.is_shortfall(self) -> Bool {
 }
 
 pub fn scan_rows(sample: Str, scan_id: ScanId, scan: Scan, windows: Windows) -> List<Row> {
+  claim every row in result { row.sample == sample and row.scan == scan_id }
+
+  // The rows end with one for each window, in order, and all the others are for gaps.
+  spec gap_count = result.size - windows.all.size
+  claim gap_count >= 0
+  claim every index, window in windows.all {
+    is_true_metal_row(result[gap_count + index], scan, window)
+  }
+
+  claim every index in 0..gap_count { is_true_gap_row(result[index], scan) }
+
+  // Every lost reading is in a gap's row, and no reading is in two.
+  claim every point, reading in scan.readings {
+    if reading is :lost(_) {
+      any row in result {
+        row.finding == :gap and spans(row, position(scan.sweep, point))
+      }
+    }
+  }
+
+  claim every i in 0..gap_count {
+    every j in 0..i { result[j].to_mv < result[i].from_mv }
+  }
+
+  // No metal is left out, or has two rows.
+  claim every window in windows.all { result.count(row => row.metal == window.metal) == 1 }
+
+  // A scan that lost anything can't pass for a complete one.
+  claim if scan.readings.any(reading => reading is :lost(_)) {
+    result.any(row => row.is_shortfall())
+  }
+
   gap_rows = scan.gaps().map(gap => Row {
     sample,
     scan: scan_id,
@@ -55,6 +89,10 @@ fn metal_row(sample: Str, scan_id: ScanId, scan: Scan, window: Window) -> Row {
     result.potential_mv is none and result.height_na is none and result.area_na_mv is none
   }
 
+  claim result.sample == sample
+    and result.scan == scan_id
+    and is_true_metal_row(result, scan, window)
+
   row = Row { ..window_row(sample, window), scan: scan_id }
   match peaks.measure(scan, window) {
     :peak(peak) => Row {
@@ -73,6 +111,15 @@ fn metal_row(sample: Str, scan_id: ScanId, scan: Scan, window: Window) -> Row {
 
 // The rows for a sample with no scan to measure. `loss` is none if the server listed no scans.
 pub fn unscanned_rows(sample: Str, loss: Loss?, windows: Windows) -> List<Row> {
+  claim result.size == windows.all.size
+  claim every index, row in result {
+    row.sample == sample
+      and row.scan is none
+      and row.finding == :not_measured
+      and row.reason is not none
+      and is_bare_row_for(row, windows.all[index])
+  }
+
   reason = if loss is some(cause) {
     "no list of scans: {explain_loss(cause)}"
   } else {
@@ -123,4 +170,58 @@ pub fn encode(rows: [Row]) -> Text {
   }
 
   writer.take_text()
+}
+
+spec fn spans(row: Row, potential: Int) -> Bool {
+  row.from_mv.units <= potential <= row.to_mv.units
+}
+
+spec fn has_no_measurement(row: Row) -> Bool {
+  row.potential_mv is none and row.height_na is none and row.area_na_mv is none
+}
+
+// It runs from one reading to another, and all that it spans were lost for the reason that it
+// gives.
+spec fn is_true_gap_row(row: Row, scan: Scan) -> Bool {
+  row.finding == :gap
+    and row.metal is none
+    and has_no_measurement(row)
+    and row.from_mv <= row.to_mv
+    and (any first in 0..scan.readings.size { position(scan.sweep, first) == row.from_mv.units })
+    and (any last in 0..scan.readings.size { position(scan.sweep, last) == row.to_mv.units })
+    and every point, reading in scan.readings {
+      if spans(row, position(scan.sweep, point)) {
+        reading is :lost(loss) and row.reason == explain_loss(loss)
+      }
+    }
+}
+
+spec fn is_bare_row_for(row: Row, window: Window) -> Bool {
+  row.metal == window.metal
+    and row.from_mv == window.low
+    and row.to_mv == window.high
+    and has_no_measurement(row)
+}
+
+spec fn is_true_metal_row(row: Row, scan: Scan, window: Window) -> Bool {
+  is_measurable = peak_rules.is_measurable(scan, window)
+  match row.finding {
+    :peak => is_measurable
+      and row.metal == window.metal
+      and row.potential_mv is some(potential)
+      and row.height_na is some(height)
+      and row.area_na_mv is some(area)
+      and area > 0
+      and peak_rules.is_true_peak(scan, window, Peak {
+        potential,
+        height,
+        area,
+        low: row.from_mv,
+        high: row.to_mv,
+      })
+    :no_peak =>
+      is_measurable and not peak_rules.has_peak(scan, window) and is_bare_row_for(row, window)
+    :not_measured => not is_measurable and is_bare_row_for(row, window) and row.reason is not none
+    :gap => false
+  }
 }

@@ -1,4 +1,4 @@
-import ./scans { Sweep }
+import ./scans { Reading, Sweep }
 
 fn windows_of(rows: Str) -> Windows { windows.parse("metal,from_mv,to_mv\n{rows}") }
 
@@ -46,4 +46,47 @@ test "a sample without scans has a row for each metal" {
 test "a sample's name can't break its row" {
   expect encode(scan_rows("weir, left", "1", scan, windows_of("lead,10,30")))
     .ends_with("\"weir, left\",1,lead,no_peak,,,,10.000,30.000,\n")
+}
+
+test explain_loss {
+  :missing      => "missing on the server"
+  :throttled    => "still throttled at the last attempt"
+  :status(502)  => "the server answered with status 502"
+  :no_answer    => "no answer from the server"
+  :malformed    => "the server's answer was malformed"
+  :too_large    => "the server's answer was too large"
+  :not_sendable => "the request couldn't be sent as written"
+}
+
+test "gaps at both ends of a sweep, and side by side, have their exact potentials" {
+  ragged = Scan {
+    sweep: Sweep { start: -5.001, step: 2.441, points: 6 },
+    readings: [
+      :lost(:missing),
+      :fetched(1),
+      :fetched(1),
+      :lost(:malformed),
+      :lost(:malformed),
+      :lost(:no_answer),
+    ],
+  }
+
+  expect encode(scan_rows("weir", "1", ragged, windows_of("lead,-5,2.321"))) == """
+    weir,1,,gap,,,,-5.001,-5.001,missing on the server
+    weir,1,,gap,,,,2.322,4.763,the server's answer was malformed
+    weir,1,,gap,,,,7.204,7.204,no answer from the server
+    weir,1,lead,not_measured,,,,-5.000,2.321,the window has too few readings
+
+    """
+}
+
+test "the CSV reads back as the same rows" (name: Text, readings: [Reading; 9]) {
+  any_scan = Scan {
+    sweep: Sweep { start: -10.007, step: 2.441, points: 9 },
+    readings: copy readings,
+  }
+
+  chosen = windows_of("zinc,-10.007,-2\nlead,-1,9.521\ncopper,10,20")
+  rows = scan_rows("s{name}", "1", any_scan, chosen) + unscanned_rows("s{name}", none, chosen)
+  expect csv.decode<Row>(header() + encode(rows), ',') == rows
 }

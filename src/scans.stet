@@ -71,6 +71,11 @@ pub fn Scan.gaps(self) -> List<Gap> {
 
   claim every gap in result { is_true_gap(@readings, gap) }
 
+  // They're in order, so no reading is in two.
+  claim every i in 0..result.size {
+    every j in 0..i { result[j].last < result[i].first }
+  }
+
   var gaps = List<Gap>()
   for index, reading in @readings {
     :lost(loss) = reading else continue

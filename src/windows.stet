@@ -11,6 +11,12 @@ pub data Window { metal: Metal, low: Potential, high: Potential }
 pub Window is csv.Csv { low as "from_mv", high as "to_mv" }
 
 pub type Windows { pub readonly all: List<Window> }
+  // There's at least one window, and at most one for each metal.
+  claim @all.size > 0
+  claim every i in 0..@all.size {
+    every j in 0..i { @all[i].metal != @all[j].metal }
+  }
+
   // No potential could be assigned to two windows.
   claim every i in 0..@all.size {
     every j in 0..i {
