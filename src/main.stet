@@ -42,17 +42,104 @@ fn connect(options: Options) -> Instrument {
   }
 }
 
-// Passes on each scan's rows as soon as it's pulled, so that a run that's stopped keeps its
-// results.
-fn pull_sample<E>(server: Instrument, sample: Str, chosen: Windows, emit: fn([Row]) fails E) {
-  offers = server.list_scans(sample) catch loss {
-    return emit(report.unscanned_rows(sample, loss, chosen))
+// Returns how many of the batch's rows are shortfalls.
+fn pull_batch(server: Instrument, samples: [Sample], chosen: Windows) -> Int {
+  claim if succeeds {
+    every sample in samples { pull_sample(_, sample, chosen) returned _ }
   }
 
-  if offers.is_empty() { return emit(report.unscanned_rows(sample, none, chosen)) }
+  claim if succeeds { result >= 0 and (result == 0) == is_complete() }
 
-  for offer in offers {
-    emit(report.scan_rows(sample, offer.id, server.pull(sample, offer), chosen))
+  var shortfalls = 0
+  for at, sample in samples {
+    invariant every done in samples[..at] { pull_sample(_, done, chosen) returned _ }
+    invariant shortfalls >= 0 and (shortfalls == 0) == is_complete()
+
+    shortfalls += pull_sample(server, sample, chosen)
+  }
+
+  shortfalls
+}
+
+// Prints each scan's rows as soon as it's pulled, so that a run that's stopped keeps its results.
+// Returns how many of the rows are shortfalls.
+fn pull_sample(server: Instrument, sample: Str, chosen: Windows) -> Int {
+  // Every scan that's listed is pulled, and a sample with none to pull is still reported.
+  claim if succeeds {
+    Instrument.list_scans(_, sample) called
+      and after Instrument.list_scans(_, _) returned offers {
+        every offer in offers {
+          any Instrument.pull(_, pulled_sample, pulled) returned _ {
+            pulled_sample == sample and pulled == offer
+          }
+        }
+      }
+  }
+
+  claim if succeeds {
+    Instrument.pull called or report.unscanned_rows(sample, _, chosen) called
+  }
+
+  // Every scan that's pulled gets its rows, and all rows are printed.
+  claim if succeeds {
+    after Instrument.pull(_, _, offer) returned scan {
+      report.scan_rows(sample, offer.id, scan, chosen) called
+    }
+  }
+
+  claim if succeeds {
+    (after report.scan_rows(_, _, _, _) returned rows { print_rows(rows) returned _ })
+      and after report.unscanned_rows(_, _, _) returned rows { print_rows(rows) returned _ }
+  }
+
+  // No other rows are printed.
+  claim before print_rows(rows) {
+    (any report.scan_rows(_, _, _, _) returned made { made == rows })
+      or any report.unscanned_rows(_, _, _) returned made { made == rows }
+  }
+
+  claim if succeeds { result >= 0 and (result == 0) == is_complete() }
+
+  offers = server.list_scans(sample) catch loss {
+    return print_rows(report.unscanned_rows(sample, loss, chosen))
+  }
+
+  if offers.is_empty() {
+    return print_rows(report.unscanned_rows(sample, none, chosen))
+  }
+
+  var shortfalls = 0
+  for at, offer in offers {
+    invariant after Instrument.list_scans(_, _) returned _ {
+      every done in offers[..at] {
+        any Instrument.pull(_, pulled_sample, pulled) returned _ {
+          pulled_sample == sample and pulled == done
+        }
+      }
+    }
+
+    shortfalls += print_rows(report.scan_rows(sample, offer.id, server.pull(sample, offer), chosen))
+  }
+
+  shortfalls
+}
+
+// Returns how many of the rows are shortfalls.
+fn print_rows(rows: [Row]) -> Int {
+  claim if succeeds {
+    report.encode(rows) called and after report.encode(_) returned text {
+      any io.write_stdout(written) returned _ { written == text.bytes }
+    }
+  }
+
+  print(report.encode(rows))
+  rows.count(row => row.is_shortfall())
+}
+
+// Whether no row that's been printed so far is for a gap, or for a metal that wasn't measured.
+spec fn is_complete() -> Bool {
+  every print_rows(rows) returned _ {
+    every row in rows { row.finding is :peak | :no_peak }
   }
 }
 
@@ -61,18 +148,15 @@ fn print(text: Str) {
 }
 
 fn run(options: Options) {
+  // A run only succeeds if the whole batch was reported, and nothing was missing.
+  claim if succeeds { pull_batch(_, options.samples, _) returned 0 }
+
   chosen = read_windows(options.windows.path())
   server = connect(options)
 
   print(report.header())
-  var shortfalls = 0
-  with pace.Turns = pace.turns(options.interval) {
-    for sample in options.samples {
-      pull_sample(server, sample, chosen, rows => {
-        print(report.encode(rows))
-        shortfalls += rows.count(row => row.is_shortfall())
-      })
-    }
+  shortfalls = with pace.Turns = pace.turns(options.interval) {
+    pull_batch(server, options.samples, chosen)
   }
 
   if shortfalls > 0 {
@@ -87,6 +171,8 @@ fn report_error(exit_code: u8, message: Str) -> u8 {
 }
 
 fn main() -> u8 {
+  claim if result == 0 { run never failed }
+
   options = cli.read<Options>("peak-puller") catch e { return cli.report(e) }
   run(options) catch failure {
     return match failure {

@@ -109,6 +109,20 @@ test "a missing chunk is reported, and costs only the metal in it" {
   })
 }
 
+test "a gap outside every window still makes the run incomplete, but a blank doesn't" {
+  with_tool(() => {
+    write_file("w.csv", "metal,from_mv,to_mv\nzinc,-1050,-950\n")
+    expect run_command("w.csv weir").exit_code == 0
+
+    outcome = run_command("w.csv outfall")
+    expect outcome.exit_code == 1
+    expect outcome.stdout.lines()[1..] == [
+      "outfall,1,,gap,,,,-600.000,-350.000,missing on the server",
+      "outfall,1,zinc,no_peak,,,,-1050.000,-950.000,",
+    ]
+  })
+}
+
 test "a sample that's unknown or has no scans is reported, and the batch goes on" {
   with_tool(() => {
     write_file("w.csv", "metal,from_mv,to_mv\nlead,-600,-350\n")
