@@ -51,6 +51,8 @@ class Instrument(http.server.BaseHTTPRequestHandler):
             self.reply(429, {}, [("Retry-After", "2")])
         elif url.path == "/scans":
             self.reply(200, {"scans": [LARGEST if query["sample"] == "largest" else RIVER]})
+        elif query["sample"] == "busy" and query["index"] == "0":
+            self.reply(502, {}, [("Retry-After", "1")])
         elif query["sample"] == "largest":
             self.reply(200, largest_chunk(int(query["index"])))
         elif query["sample"] == "outfall" and query["index"] == "8":
@@ -70,11 +72,11 @@ class Instrument(http.server.BaseHTTPRequestHandler):
         pass
 
 
-def pull(windows, *samples):
+def pull(windows, *arguments):
     with open("windows.csv", "w") as file:
         file.write("metal,from_mv,to_mv\n" + windows)
     run = subprocess.run(
-        [os.environ["PROGRAM"], "--interval", "20ms", "windows.csv", *samples],
+        [os.environ["PROGRAM"], "--interval", "20ms", "windows.csv", *arguments],
         env={**os.environ, "INSTRUMENT_URL": f"http://127.0.0.1:{server.server_port}"},
         stdout=subprocess.PIPE,
         text=True,
@@ -101,6 +103,15 @@ def test_river_samples():
     assert retried_path == throttled_path and retried_at - throttled_at >= 2
 
 
+def test_wait_after_last_attempt():
+    code, rows = pull(WINDOWS, "--attempts", "2", "busy")
+    assert code == 1 and rows[0]["reason"] == "the server answered with status 502"
+
+    times = [at for at, path in Instrument.requests if "sample=busy" in path]
+    waits = [later - earlier for earlier, later in zip(times, times[1:])]
+    assert len(times) == 17 and waits[1] >= 1 and waits[2] >= 1, waits
+
+
 def test_largest_scan():
     code, [row] = pull("lead,-10000,10000\n", "largest")
     assert code == 0
@@ -110,4 +121,5 @@ def test_largest_scan():
 server = http.server.ThreadingHTTPServer(("127.0.0.1", int(os.environ["PORT"])), Instrument)
 threading.Thread(target=server.serve_forever, daemon=True).start()
 test_river_samples()
+test_wait_after_last_attempt()
 test_largest_scan()
