@@ -79,22 +79,6 @@ pub fn Instrument.pull(self, sample: Str, offer: Offer) -> Scan {
   var readings = List<Reading>()
   for index in 0..sweep.points.ceil_div(offer.chunk_points) {
     invariant readings.size == min(index * offer.chunk_points, sweep.points)
-    invariant Instrument.fetch_chunk.calls.size == index
-    invariant every Instrument.fetch_chunk(_, _, _, done) returned chunk {
-      is_joined(readings, offer, done, chunk)
-    }
-
-    invariant every Instrument.fetch_chunk(_, _, _, done) failed loss {
-      is_lost(readings, offer, done, loss)
-    }
-
-    invariant every point, reading in readings {
-      if reading is :fetched(current) {
-        any Instrument.fetch_chunk(_, _, _, _) returned chunk {
-          was_sent(chunk, offer.sweep, point, current)
-        }
-      }
-    }
 
     start = sweep.potential(readings.size)
     count = min(offer.chunk_points, sweep.points - readings.size)

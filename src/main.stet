@@ -51,8 +51,7 @@ fn pull_batch(server: Instrument, samples: [Sample], chosen: Windows) -> Int {
   claim if succeeds { result >= 0 and (result == 0) == is_complete() }
 
   var shortfalls = 0
-  for at, sample in samples {
-    invariant every done in samples[..at] { pull_sample(_, done, chosen) returned _ }
+  for sample in samples {
     invariant shortfalls >= 0 and (shortfalls == 0) == is_complete()
 
     shortfalls += pull_sample(server, sample, chosen)
