@@ -241,6 +241,8 @@ test "a request that's dropped isn't sent again out of turn" {
 
 test "a long wait doesn't cost a chunk its remaining attempts" {
   expect middle_after([throttle(3000), middle_chunk()]) == [:fetched(3), :fetched(4)]
+  expect middle_after([throttle(200_000), throttle(200_000), middle_chunk()])
+    == [:fetched(3), :fetched(4)]
 }
 
 const retried_statuses = [408, 429, 500, 502, 503, 504]
@@ -269,6 +271,11 @@ test "a wait is kept when the answer's body is cut off or too large" {
 
   too_large = answer(each(200, 403), "retry-after: 3", "content-length: 99999999\r\n\r\nab")
   expect lasts(waits([first_chunk(), too_large, last_chunk()])[1], 3s)
+}
+
+test "an error that's too large is still retried, after its wait" {
+  too_large = answer(each(429, 500), "retry-after: 3", "content-length: 99999999\r\n\r\nab")
+  expect waits_after_twice(too_large).all(wait => lasts(wait, 3s))
 }
 
 test "a wait is kept when the answer's body stalls" {
