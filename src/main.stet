@@ -149,6 +149,7 @@ fn print(text: Str) {
 fn run(options: Options) {
   // A run only succeeds if the whole batch was reported, and nothing was missing.
   claim if succeeds { pull_batch(_, options.samples, _) returned 0 }
+  claim before pull_batch(_, samples, _) { samples == options.samples }
 
   chosen = read_windows(options.windows.path())
   server = connect(options)
