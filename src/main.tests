@@ -9,6 +9,7 @@ with scenarios
 
 // Every scan runs from -1200 to -50 mV in four chunks, and each chunk has one metal's peak.
 // The sample "weir" has two whole scans, "outfall" lacks its third chunk, and "empty" has no scans.
+// Two of the scans of "rerun" have the same id.
 shared type FakeInstrument {
   min_spacing: Duration = 0s,
   last_served: Moment = Moment.epoch(),
@@ -30,6 +31,7 @@ FakeInstrument is Peers {
       ["GET", "scans"] if sample == "weir" => listing(["1", "2"])
       ["GET", "scans"] if sample == "outfall" => listing(["1"])
       ["GET", "scans"] if sample == "empty" => listing([])
+      ["GET", "scans"] if sample == "rerun" => listing(["1", "2", "1"])
       ["GET", "chunk"] => chunk(sample, number(request, "scan"), number(request, "index"))
       else => FakeResponse { status: 404 }
     }
@@ -134,6 +136,17 @@ test "a sample that's unknown or has no scans is reported, and the batch goes on
       "weir,1,lead,peak,-500.000,12.000,600.000000,-550.000,-450.000,",
       "weir,2,lead,peak,-500.000,22.000,1100.000000,-550.000,-450.000,",
     ]
+  })
+}
+
+test "one scan isn't reported as two when the server repeats its id" {
+  with_tool(() => {
+    write_file("w.csv", "metal,from_mv,to_mv\nlead,-600,-350\n")
+    outcome = run_command("w.csv rerun")
+    expect outcome.stdout.lines()[1..] == [
+      "rerun,,lead,not_measured,,,,-600.000,-350.000,no list of scans: the server's answer was malformed",
+    ]
+    expect outcome.exit_code == 1 and outcome.stderr.contains("two scans have the same id")
   })
 }
 
