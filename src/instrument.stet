@@ -43,6 +43,9 @@ pub fn Instrument.list_scans(self, sample: Str) -> List<Offer> {
     any Instrument.get<Listing>(_, _) returned listing { listing.scans == result }
   }
 
+  // A chunk is asked for by its scan's id, so no scan's readings can pass for another's.
+  claim if succeeds { result.all_distinct(offer => offer.id) }
+
   @get<Listing>("/scans?sample={sample}").scans
 }
 
