@@ -39,7 +39,7 @@
   they're broken or too large, or of a redirect whose body is, so no wait is read from those.
 - A chunk that failed doesn't stop the run: every later chunk still gets all of its attempts.
 - A malformed answer isn't asked for again. None of a malformed chunk is used, and one malformed
-  scan in a sample's list leaves that whole sample unmeasured.
+  scan in a sample's list, or an id that's there twice, leaves that whole sample unmeasured.
 - A sample whose scans can't be listed, or that has none, gets a `not_measured` row for each metal.
 - Samples are reported in the order given, and scans in the server's order. A scan's gaps come
   first, and then its metals in the order of the windows file.

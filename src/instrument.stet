@@ -34,6 +34,7 @@ pub fn at(url: Url, interval: Interval, attempts: Attempts) -> Instrument {
 pub data Offer is Json { id: ScanId, sweep: Sweep, chunk_points: Points }
 
 data Listing is Json { scans: List<Offer> }
+  where Set.of(scans.map(offer => offer.id)).size == scans.size, "two scans have the same id"
 
 // The currents are floats so that they may have any number of digits.
 data Chunk is Json { start_mv: Potential, currents_na: List<F64?> }
