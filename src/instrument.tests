@@ -166,6 +166,11 @@ test "an answer with no length may be 16 MiB, and no more" {
   expect middle_after([answer(200, "connection: close", "\r\n{body}")]) == readings
 }
 
+test "an answer with no length that's cut off is asked for again" {
+  cut_off = answer(200, "connection: close", "\r\n" + `{"start_mv": -480, "curr`)
+  expect middle_after([cut_off, middle_chunk()]) == [:fetched(3), :fetched(4)]
+}
+
 // `rest` is all that follows the given headers.
 fn answer(code: Int, headers: Str, rest: Str = "content-length: 0\r\n\r\n") -> List<Step> {
   [test_peers.send(5, "HTTP/1.1 {code} Status\r\n{headers}\r\n{rest}"), Step { action: :close }]
