@@ -151,6 +151,20 @@ test "none of a malformed chunk is used" {
   expect middle_after([ok(body)]) == both_lost(:malformed)
 }
 
+test "a whole answer that's malformed isn't asked for again, however its end is marked" {
+  body = each(
+    `{"start_mv": -480}`,
+    `{"start_mv": -480, "currents_na": [3, NaN]}`,
+    `{"start_mv": -480, "currents_na": [3, 4]}}`,
+    `{"start_mv": -480, "currents_na": [3, 4]} and more`,
+    `{"start_mv": -480, "start_mv": -480, "currents_na": [3, 4]}`,
+    "<html>",
+    "no such scan",
+  )
+  reply = send_and_close(framed(body, each(Framing.all)))
+  expect middle_after([reply]) == both_lost(:malformed)
+}
+
 test "a chunk that's too large to accept leaves a gap" {
   head = "HTTP/1.1 200 OK\r\ncontent-length: 16777217\r\n\r\n"
   expect middle_after([[test_peers.send(5, head)]]) == both_lost(:too_large)
@@ -169,6 +183,32 @@ test "an answer with no length may be 16 MiB, and no more" {
 test "an answer with no length that's cut off is asked for again" {
   cut_off = answer(200, "connection: close", "\r\n" + `{"start_mv": -480, "curr`)
   expect middle_after([cut_off, middle_chunk()]) == [:fetched(3), :fetched(4)]
+}
+
+// The ways that HTTP can mark where a body ends.
+type Framing = by_length | in_chunks | by_closing
+
+fn framed(body: Str, framing: Framing) -> Text {
+  "HTTP/1.1 200 OK\r\n" + match framing {
+    :by_length => "content-length: {body.size}\r\n\r\n{body}"
+    :in_chunks => "transfer-encoding: chunked\r\n\r\n{body.size.hex(2)}\r\n{body}\r\n0\r\n\r\n"
+    :by_closing => "\r\n{body}"
+  }
+}
+
+fn send_and_close(bytes: [u8]) -> List<Step> {
+  [Step { after_ms: 5, action: :send(copy bytes) }, Step { action: :close }]
+}
+
+// It can be cut inside every kind of token, and inside a character.
+const varied_chunk =
+  "\u{feff} " + `{"start_mv": -480, "currents_na": [-3.5e+1, null], "µA\u00b5": {"ok": true}}`
+
+test "an answer that's cut off at any byte is a broken connection, however its end is marked" {
+  whole = framed(varied_chunk, each(Framing.all)).into_bytes()
+  cut_off = send_and_close(whole[..each(1..whole.size)])
+  expect middle_after([cut_off, send_and_close(whole)]) == [:fetched(-35), :lost(:missing)]
+  expect middle_after([cut_off, cut_off, cut_off]) == both_lost(:no_answer)
 }
 
 // `rest` is all that follows the given headers.
