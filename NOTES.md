@@ -33,6 +33,7 @@
 - A request is tried again after a 408, 429, 500, 502, 503 or 504, a broken connection, or 10 s
   without a whole answer, unless the answer says `x-should-retry: false`. The waits double from
   about 1 s to 30 s.
+- A 200 that gives no length counts as a broken connection if it's empty or its JSON is unfinished.
 - Retry-After holds back the next request, whatever the answer's status and whatever is asked next.
   A 429 without one holds it back for 1 s. A date is counted from the answer's Date header, or by
   this machine's clock if there's none. The HTTP client doesn't pass on the headers of an answer if

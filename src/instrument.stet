@@ -193,7 +193,25 @@ fn read_body(take call: web.Call) -> web.Response {
 
   var body = List<u8>(), piece = List<u8>()
   while call.next(edit piece) { body.extend(piece) }
+
+  // If only the connection's closing marked the end, only the JSON can show that it came too soon.
+  if call.response is web.Response { status: 200, maybe_truncated: true, truncated: false, .. }
+      and is_unfinished_json(body) {
+    fail SendResult.truncated(200, :ended_early)
+  }
+
   web.Response { ..call.response, body }
+}
+
+// Whether the body isn't JSON, but could be the start of it.
+fn is_unfinished_json(body: [u8]) -> Bool {
+  _ = json.parse(body) catch e {
+    text = body.trim_partial_char().utf8() else return false
+    start = text.trim_prefix("\u{feff}")
+    return e.cause is :not_json and (start.is_blank() or json.complete_partial(start) is not none)
+  }
+
+  false
 }
 
 fn loss_for_status(status: u16) -> Loss {

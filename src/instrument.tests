@@ -130,6 +130,7 @@ test "a chunk that's missing or refused leaves a gap, and the next is still fetc
   expect middle_after([status(404)]) == both_lost(:missing)
   expect middle_after([status(410)]) == both_lost(:missing)
   expect middle_after([status(403)]) == both_lost(:status(403))
+  expect middle_after([answer(202, "connection: close", "\r\n")]) == both_lost(:status(202))
 }
 
 test "a null is a missing reading, and a current is rounded to 0.001 nA" {
