@@ -5,6 +5,7 @@ import http.server
 import json
 import math
 import os
+import ssl
 import subprocess
 import threading
 import time
@@ -72,12 +73,23 @@ class Instrument(http.server.BaseHTTPRequestHandler):
         pass
 
 
-def pull(windows, *arguments):
+# It marks an answer's end only by closing the connection, and cuts the first one short.
+class UnmarkedInstrument(Instrument):
+    requests = []
+
+    def reply(self, status, value, headers=()):
+        body = json.dumps(value).encode()
+        self.send_response(status)
+        self.end_headers()
+        self.wfile.write(body[:-9] if len(self.requests) == 1 else body)
+
+
+def pull(windows, *arguments, **settings):
     with open("windows.csv", "w") as file:
         file.write("metal,from_mv,to_mv\n" + windows)
     run = subprocess.run(
         [os.environ["PROGRAM"], "--interval", "20ms", "windows.csv", *arguments],
-        env={**os.environ, "INSTRUMENT_URL": f"http://127.0.0.1:{server.server_port}"},
+        env={**os.environ, "INSTRUMENT_URL": f"http://127.0.0.1:{server.server_port}", **settings},
         stdout=subprocess.PIPE,
         text=True,
     )
@@ -118,8 +130,28 @@ def test_largest_scan():
     assert (row["height_na"], row["area_na_mv"]) == ("200000000.000", "3999999800000.000000"), row
 
 
+# Python's server closes without TLS's close_notify, which a simulated peer can't do.
+def test_https_answers_with_no_length():
+    subprocess.run(
+        "openssl req -x509 -newkey rsa:2048 -nodes -keyout key.pem -out cert.pem -subj /CN=instrument"
+        " -addext subjectAltName=IP:127.0.0.1 -addext basicConstraints=critical,CA:FALSE".split(),
+        check=True,
+        capture_output=True,
+    )
+    context = ssl.SSLContext(ssl.PROTOCOL_TLS_SERVER)
+    context.load_cert_chain("cert.pem", "key.pem")
+    secure = http.server.HTTPServer(("127.0.0.1", server.server_port + 1), UnmarkedInstrument)
+    secure.socket = context.wrap_socket(secure.socket, server_side=True)
+    threading.Thread(target=secure.serve_forever, daemon=True).start()
+
+    url = f"https://127.0.0.1:{secure.server_port}"
+    code, rows = pull(WINDOWS, "--attempts", "2", "weir", INSTRUMENT_URL=url, SSL_CERT_FILE=os.path.abspath("cert.pem"))
+    assert code == 0 and [row["finding"] for row in rows] == ["peak"] * 4, rows
+
+
 server = http.server.ThreadingHTTPServer(("127.0.0.1", int(os.environ["PORT"])), Instrument)
 threading.Thread(target=server.serve_forever, daemon=True).start()
 test_river_samples()
 test_wait_after_last_attempt()
 test_largest_scan()
+test_https_answers_with_no_length()
