@@ -13,7 +13,9 @@ pub type Attempts = Int where it >= 1
 const answer_time_limit = 10s
 
 // Without `truncate_body`, an error whose body is cut off or too large would lose its Retry-After.
-const request = web.Request { max_body: 16 << 20, truncate_body: true }
+// Without `allow_close_delimited`, an https answer with no length could be refused though it's
+// whole.
+const request = web.Request { max_body: 16 << 20, truncate_body: true, allow_close_delimited: true }
 
 pub fn at(url: Url, interval: Interval, attempts: Attempts) -> Instrument {
   retry = web.Retry {
