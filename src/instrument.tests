@@ -311,6 +311,11 @@ test "a wait holds back the next chunk after an answer that isn't retried" {
   expect lasts(waits([first_chunk(), reply, last_chunk()])[1], 3s)
 }
 
+test "if a proxy and the server each ask for a wait, the longer one is kept" {
+  reply = answer(429, "retry-after: 1\r\nretry-after: 30")
+  expect waits_after_twice(reply).all(wait => lasts(wait, 30s))
+}
+
 test "a wait is kept when the answer's body is cut off or too large" {
   cut_off = answer(each(200, 429, 500), "retry-after: 3", "content-length: 9\r\n\r\nab")
   expect waits_after_twice(cut_off).all(wait => lasts(wait, 3s))
