@@ -48,10 +48,12 @@ fn asked_wait(response: Response, now: Moment) -> Duration {
   if response.status == 429 { throttled_wait } else { 0s }
 }
 
-// Whether a pause covers the answer's Retry-After, or a day if that's shorter.
+// Whether a pause covers every Retry-After in the answer, or a day if that's shorter.
 spec fn is_long_enough(pause: Duration, answer: SendResult, now: Moment) -> Bool {
   if answer is :response(response) {
     sent_at = time.parse_http(response.header("date") else "", now) else now
-    if response.retry_after(sent_at, 24h) is some(asked) { pause >= asked }
+    every value in response.headers.all("retry-after") {
+      if time.parse_retry_after(value, sent_at, 24h) is some(asked) { pause >= asked }
+    }
   }
 }
