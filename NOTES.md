@@ -35,7 +35,7 @@
   about 1 s to 30 s.
 - A 200 that gives no length counts as a broken connection if it's empty or its JSON is unfinished.
 - Retry-After holds back the next request, whatever the answer's status and whatever is asked next.
-  A 429 without one holds it back for 1 s. A date is counted from the answer's Date header, or by
+  If an answer has several, the longest counts. A 429 without one holds it back for 1 s. A date is counted from the answer's Date header, or by
   this machine's clock if there's none. The HTTP client doesn't pass on the headers of an answer if
   they're broken or too large, or of a redirect whose body is, so no wait is read from those.
 - A chunk that failed doesn't stop the run: every later chunk still gets all of its attempts.

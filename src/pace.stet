@@ -40,11 +40,13 @@ const longest_wait = 24h
 // The wait after a 429 that doesn't say how long to wait.
 const throttled_wait = 1s
 
-// Returns the wait that an answer asks for, whatever its status.
+// Returns the longest wait that an answer asks for, whatever its status.
 fn asked_wait(response: Response, now: Moment) -> Duration {
   // A date is by the server's clock, which may not agree with ours.
   server_time = time.parse_http(response.header("date") else "", now) else now
-  if response.retry_after(server_time, longest_wait) is some(wait) { return wait }
+  waits = response.headers.all("retry-after")
+    .filter_map(value => time.parse_retry_after(value, server_time, longest_wait))
+  if waits.max() is some(wait) { return wait }
   if response.status == 429 { throttled_wait } else { 0s }
 }
 
