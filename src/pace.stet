@@ -21,6 +21,11 @@ pub fn hold_back(answer: SendResult, interval: Interval) {
     any Turns.pause(pause) returned _ { is_long_enough(pause, answer, now) }
   }
 
+  // A server that's throttling gets a rest, unless it can be seen to have named its own wait.
+  claim if answer.status() == some(429) and not has_retry_after(answer) {
+    any Turns.pause(pause) returned _ { pause >= 1s }
+  }
+
   Turns.pause(pause_after(answer, interval, Clock.now()))
 }
 
@@ -58,4 +63,8 @@ spec fn is_long_enough(pause: Duration, answer: SendResult, now: Moment) -> Bool
       if time.parse_retry_after(value, sent_at, 24h) is some(asked) { pause >= asked }
     }
   }
+}
+
+spec fn has_retry_after(answer: SendResult) -> Bool {
+  answer is :response(response) and response.headers.all("retry-after").size > 0
 }
