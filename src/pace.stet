@@ -35,9 +35,10 @@ fn pause_after(answer: SendResult, interval: Interval, now: Moment) -> Duration 
   claim result <= 24h
   claim is_long_enough(result, answer, now)
 
-  :response(response) = answer else return interval
+  unnamed_wait = if answer.status() == some(429) { throttled_wait } else { 0s }
+  :response(response) = answer else return max(interval, unnamed_wait)
   since_arrival = max(response.timing.first_byte - margin(interval), 0s)
-  max(interval - since_arrival, asked_wait(response, now))
+  max(interval - since_arrival, asked_wait(response, now) else unnamed_wait)
 }
 
 const longest_wait = 24h
@@ -46,13 +47,12 @@ const longest_wait = 24h
 const throttled_wait = 1s
 
 // Returns the longest wait that an answer asks for, whatever its status.
-fn asked_wait(response: Response, now: Moment) -> Duration {
+fn asked_wait(response: Response, now: Moment) -> Duration? {
   // A date is by the server's clock, which may not agree with ours.
   server_time = time.parse_http(response.header("date") else "", now) else now
-  waits = response.headers.all("retry-after")
+  response.headers.all("retry-after")
     .filter_map(value => time.parse_retry_after(value, server_time, longest_wait))
-  if waits.max() is some(wait) { return wait }
-  if response.status == 429 { throttled_wait } else { 0s }
+    .max()
 }
 
 // Whether a pause covers every Retry-After in the answer, or a day if that's shorter.
