@@ -273,6 +273,11 @@ test "a chunk that fails at every attempt leaves a gap that says why" {
   expect middle_after([reply, reply, reply]) == both_lost(loss)
 }
 
+test "a chunk that's cut off isn't asked for again if the server said not to" {
+  cut_off = answer(200, "x-should-retry: false", "content-length: 9\r\n\r\nab")
+  expect middle_after([cut_off]) == both_lost(:no_answer)
+}
+
 test "with one attempt, the server's wait still holds back the next chunk" {
   expect waits([first_chunk(), throttle(60), last_chunk()], attempts: 1)[1] >= 60_000
 }
