@@ -278,6 +278,20 @@ test "a chunk that's cut off isn't asked for again if the server said not to" {
   expect middle_after([cut_off]) == both_lost(:no_answer)
 }
 
+test "x-should-retry: false is obeyed whatever the status, and however the body ends" {
+  (code, loss) = each(
+    (200, Loss.no_answer),
+    (408, :status(408)),
+    (429, :throttled),
+    (500, :status(500)),
+    (503, :status(503)),
+  )
+  rest = each("content-length: 9\r\n\r\n\{", "transfer-encoding: chunked\r\n\r\nzz", "\r\n\{")
+  ending: List<Step> = each([Step { action: :close }], [Step { after_ms: 5, action: :reset }], [])
+  reply = answer(code, "x-should-retry: false", rest)[..1] + ending
+  expect middle_after([reply]) == both_lost(loss)
+}
+
 test "with one attempt, the server's wait still holds back the next chunk" {
   expect waits([first_chunk(), throttle(60), last_chunk()], attempts: 1)[1] >= 60_000
 }
