@@ -149,6 +149,7 @@ fn Instrument.get<T: Json + Owned>(self, path: Url) -> T {
   match web.with_retries(request, @retry, () => @attempt(path)) {
     :response(response) => {
       if response.status != 200 { fail loss_for_status(response.status) }
+      if response.broke_off() { fail Loss.no_answer }
       if response.truncated { fail Loss.too_large }
       json.decode<T>(response.body) catch e {
         Log.line("peak-puller: the server's answer is malformed: {e}")
@@ -185,7 +186,12 @@ fn Instrument.attempt(self, path: Url) -> SendResult {
   }
 
   pace.hold_back(:response(call.response), @interval)
-  :response(read_body(call)) catch answer { answer }
+  head = copy call.response
+  :response(read_body(call)) catch answer {
+    // The headers are kept with a body that broke off, since they may forbid another attempt.
+    :truncated(_, cause) = answer else return answer
+    :response(web.Response { ..head, truncated: true, end: :broke_off(cause) })
+  }
 }
 
 fn read_body(take call: web.Call) -> web.Response {
