@@ -46,6 +46,8 @@ pub fn Instrument.list_scans(self, sample: Str) -> List<Offer> {
     any Instrument.get<Listing>(_, _) returned listing { listing.scans == result }
   }
 
+  claim if fails { Instrument.get<Listing>(_, _) failed _ }
+
   // A chunk is asked for by its scan's id, so no scan's readings can pass for another's.
   claim if succeeds { result.all_distinct(offer => offer.id) }
 
@@ -101,6 +103,8 @@ fn Instrument.fetch_chunk(self, sample: Str, scan_id: Str, index: Int) -> Chunk 
     any Instrument.get<Chunk>(_, _) returned chunk { identical(chunk, result) }
   }
 
+  claim if fails { Instrument.get<Chunk>(_, _) failed _ }
+
   @get<Chunk>("/chunk?sample={sample}&scan={scan_id}&index={index}")
 }
 
@@ -143,6 +147,18 @@ fn Instrument.get<T: Json + Owned>(self, path: Url) -> T {
         and any json.decode<T>(text) returned decoded {
           text == response.body and identical(decoded, result)
         }
+    }
+  }
+
+  // The server is asked, and such an answer is only refused if it can't be decoded.
+  claim if fails {
+    any web.with_retries(_, _, _) returned answer {
+      if answer is :response(response)
+          and response.status == 200
+          and not response.truncated
+          and not response.broke_off() {
+        any json.decode<T>(text) failed _ { text == response.body }
+      }
     }
   }
 
