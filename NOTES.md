@@ -3,6 +3,10 @@
 ## Open questions
 - **What does the instrument's server really speak?** SPEC.md gives no protocol, so README.md defines
   one. It has never been tried against a real instrument.
+- **Should a peak that runs over its window's edge be flagged?** It isn't. The baseline then rests
+  on the peak's own flank, so the metal reads low, and the exit code is 0. In README.md's windows, a
+  120 nA lead peak (a bell curve, with σ = 20 mV) reads 96 nA at -520 mV, 5 nA at -550 mV and
+  `no_peak` at -558 mV. It could be `not_measured` instead, if a chemist gives a threshold.
 - **Do windows that share an end overlap?** Taken as yes: a window includes both its ends, so
   -800..-550 beside -550..-300 is refused.
 - **May a peak be reported when the gap is elsewhere in its window?** Taken as no. The gap may hide
@@ -10,6 +14,15 @@
 - **Which baseline?** Taken as the straight line through the window's first and last readings.
 - **How small may a peak be?** SPEC.md gives no detection limit, so none is applied, and a blank's
   noise is reported as a small peak.
+- **How long is the wait when the server's can't be read?** The HTTP client passes on no headers if
+  they're cut off, ambiguous or over 256 KiB, or if they belong to a redirect whose body breaks off.
+  Those count as having no Retry-After, as does a value that's neither seconds nor an HTTP date. So
+  the next request may come before the wait is over, against rule 6. A fixed long wait would be
+  safer for the server, and slower after any such hiccup.
+- **Should a run give up on a server that has gone down?** Taken as no: every later chunk still gets
+  all of its attempts. By default that's about 12 s a chunk, or a minute if the server is silent.
+- **Should runs share their waits?** Taken as no, since nothing is saved. A run that starts beside
+  another, or just after it, knows nothing of that one's interval or Retry-After.
 
 ## Rules that must always hold
 1. A reported peak never spans a gap in the fetched data.
@@ -31,18 +44,17 @@
   baseline adds nothing to its area.
 - A gap outside every window is still reported, and still makes the exit code 1.
 - A request is tried again after a 408, 429, 500, 502, 503 or 504, a broken connection, or 10 s
-  without a whole answer, unless the answer says `x-should-retry: false`. The waits double from
-  about 1 s to 30 s.
+  without a whole answer, and after a 507 that asks for a wait. It isn't if the answer says
+  `x-should-retry: false`, or after a 429 or 503 whose headers are over 256 KiB. The waits double
+  from about 1 s to 30 s.
 - A 200 that gives no length counts as a broken connection if it's empty or its JSON is unfinished.
 - Retry-After holds back the next request, whatever the answer's status and whatever is asked next.
-  If an answer has several, the longest counts. A 429 without one holds it back for 1 s. A date is counted from the answer's Date header, or by
-  this machine's clock if there's none. The HTTP client doesn't pass on the headers of an answer if
-  they're broken or too large, or of a redirect whose body is, so no wait is read from those.
-- A chunk that failed doesn't stop the run: every later chunk still gets all of its attempts.
+  If an answer has several, the longest counts. A 429 without one holds it back for 1 s. A date is
+  counted from the answer's Date header, or by this machine's clock if there's none.
 - A malformed answer isn't asked for again. None of a malformed chunk is used, and one malformed
   scan in a sample's list, or an id that's there twice, leaves that whole sample unmeasured.
 - A sample whose scans can't be listed, or that has none, gets a `not_measured` row for each metal.
-- Samples are reported in the order given, and scans in the server's order. A scan's gaps come
-  first, and then its metals in the order of the windows file.
+- Samples are reported in the order given, twice if they're named twice, and scans in the server's
+  order. A scan's gaps come first, and then its metals in the order of the windows file.
 - `--interval` is counted from when a request was sent, however long it took to connect, and a tenth
-  more (up to 1 s) is left for it to arrive. It paces one run. Runs at the same time don't share it.
+  more (up to 1 s) is left for it to arrive. It paces one run.
