@@ -176,3 +176,29 @@ test "measuring agrees with the model on every small scan with a fractional step
     expect_agreement(sweep, currents, sweep.start, sweep.end())
   }
 }
+
+// A scan from -1300 to 100 mV in steps of 2 mV.
+fn scan_by(current_at: fn(F64) -> F64) -> Scan {
+  sweep = Sweep { start: -1300, step: 2, points: 701 }
+  readings = List.filled_by(sweep.points, index => {
+    current = Nanoamps.from_float(current_at(F64(sweep.potential(index))), :half_even)
+    Reading.fetched(current else panic("the curve is finite"))
+  })
+
+  Scan { sweep, readings }
+}
+
+// A bell curve of height 1, with σ = 20 mV.
+fn bell(mv: F64, top_mv: Int) -> F64 { (-((mv - F64(top_mv)) / 20.0).powi(2) / 2.0).exp() }
+
+const lead_window = Window { metal: :lead, low: -555, high: -320 }
+
+test "a peak that has drifted over its window's edge isn't measured" {
+  top_mv = each(-520, -550, -558)
+  expect measure(scan_by(mv => 120.0 * bell(mv, top_mv)), lead_window) is :not_measured(_)
+}
+
+test "a peak on a curved background isn't measured" {
+  scan = scan_by(mv => 20.0 * bell(mv, -1050) + 16.0 * ((mv + 1050.0) / 150.0).powi(2))
+  expect measure(scan, Window { metal: :zinc, low: -1200, high: -900 }) is :not_measured(_)
+}
