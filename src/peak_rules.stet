@@ -30,13 +30,13 @@ spec fn index_at(sweep: Sweep, potential: Int) -> Int {
   (potential - sweep.start.units).floor_div(sweep.step.units)
 }
 
-pub spec fn is_measurable(scan: Scan, window: Window) -> Bool {
+pub spec fn has_baseline(scan: Scan, window: Window) -> Bool {
   is_scanned(scan.sweep, window.low, window.high)
     and not has_gap(scan, window.low, window.high)
     and last_inside(scan.sweep, window) - first_inside(scan.sweep, window) + 1 >= 3
 }
 
-// The rules below only apply to a window that's measurable, so none of them depends on this 0.
+// The rules below only apply to a window that has a baseline, so none of them depends on this 0.
 pub spec fn current_at(scan: Scan, index: Int) -> Int {
   if scan.readings.get(index) is some(:fetched(current)) { current.units } else { 0 }
 }
@@ -57,6 +57,29 @@ pub spec fn height_at(scan: Scan, window: Window, index: Int) -> Int {
   rise = current_at(scan, last) - current_at(scan, first)
   baseline = current_at(scan, first) + nearest(rise * (index - first), last - first)
   current_at(scan, index) - baseline
+}
+
+// Whether `dip` is how far the window's lowest reading lies below the baseline.
+pub spec fn is_true_dip(scan: Scan, window: Window, dip: Int) -> Bool {
+  first = first_inside(scan.sweep, window)
+  last = last_inside(scan.sweep, window)
+  (any index in first..=last { height_at(scan, window, index) == -dip })
+    and every index in first..=last { height_at(scan, window, index) >= -dip }
+}
+
+// Whether a reading lies below the baseline by more than the limit, and by more than a twentieth of
+// every height in the window.
+pub spec fn dips_too_far(scan: Scan, window: Window, limit: Int) -> Bool {
+  first = first_inside(scan.sweep, window)
+  last = last_inside(scan.sweep, window)
+  any sunken in first..=last {
+    depth = -height_at(scan, window, sunken)
+    depth > limit and every index in first..=last { 20 * depth > height_at(scan, window, index) }
+  }
+}
+
+pub spec fn is_measurable(scan: Scan, window: Window) -> Bool {
+  has_baseline(scan, window) and not dips_too_far(scan, window, 3000)
 }
 
 pub spec fn has_peak(scan: Scan, window: Window) -> Bool {

@@ -1,5 +1,7 @@
 // Measures a metal's peak in its window of a scan.
-import ./peak_rules { has_gap, has_peak, is_measurable, is_scanned, is_true_peak }
+import ./peak_rules {
+  has_baseline, has_gap, has_peak, is_measurable, is_scanned, is_true_dip, is_true_peak,
+}
 import ./scans { Scan }
 import ./units { Area, Current, Nanoamps, Potential }
 import ./windows { Window }
@@ -14,7 +16,7 @@ pub data Peak {
 }
 
 pub type Outcome = peak(Peak) | no_peak | not_measured(Obstacle)
-pub type Obstacle = outside_scan | gap | too_few_readings
+pub type Obstacle = outside_scan | gap | too_few_readings | dip(Nanoamps)
 
 // A baseline takes a reading at each end, and a peak needs one between them.
 const min_readings = 3
@@ -36,6 +38,11 @@ pub fn measure(scan: Scan, window: Window) -> Outcome {
   spec is_covered = is_scanned(scan.sweep, window.low, window.high)
   claim (result is :not_measured(:outside_scan)) == not is_covered
   claim (result is :not_measured(:gap)) == (is_covered and has_gap(scan, window.low, window.high))
+
+  // The dip is only blamed if there's no other obstacle, and its size is the true one.
+  claim (result is :not_measured(:dip(_)))
+    == (has_baseline(scan, window) and peak_rules.dips_too_far(scan, window, 3000))
+  claim if result is :not_measured(:dip(dip)) { is_true_dip(scan, window, dip.units) }
 
   // Any other window with enough readings is measured, by README.md's rules.
   claim (result is :not_measured(_)) == not is_measurable(scan, window)

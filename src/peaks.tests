@@ -96,6 +96,8 @@ fn model(sweep: Sweep, currents: [Current?], window: Window) -> Outcome {
   above = points.map(((x, y)) => (x, y - y0 - rounded((y1 - y0) * (x - x0), x1 - x0)))
 
   (top, height) = above.sorted_by(((x, y)) => (-y, x))[0]
+  dip = above.map(((_, y)) => max(-y, 0)).max() else panic("there are three readings")
+  if dip > 3000 and 20 * dip > max(height, 0) { return :not_measured(:dip(Nanoamps.units(dip))) }
   if height <= 0 { return :no_peak }
 
   feet = above.filter(((_, y)) => y <= 0).map(((x, _)) => x)
@@ -201,4 +203,17 @@ test "a peak that has drifted over its window's edge isn't measured" {
 test "a peak on a curved background isn't measured" {
   scan = scan_by(mv => 20.0 * bell(mv, -1050) + 16.0 * ((mv + 1050.0) / 150.0).powi(2))
   expect measure(scan, Window { metal: :zinc, low: -1200, high: -900 }) is :not_measured(_)
+}
+
+// This is about the harm, and knows nothing of dips.
+test "wherever a tall peak lies in its window, it reads nearly right or isn't measured" {
+  (height, slope) = (each(60.0, 120.0, 5000.0), each(-0.3, 0.0, 0.1))
+  for top_mv in -555..=-320 {
+    match measure(scan_by(mv => height * bell(mv, top_mv) + slope * mv), lead_window) {
+      :peak(peak) => { expect 0.9 * height <= F64(peak.height) <= height + 0.001 }
+      outcome => {
+        expect outcome is :not_measured(_) and not (-500 <= top_mv <= -375)
+      }
+    }
+  }
 }

@@ -144,6 +144,7 @@ fn explain_obstacle(obstacle: Obstacle, scan: Scan) -> Text {
     :gap => "the window has a gap"
     :outside_scan => "the scan only covers {scan.sweep.start} to {scan.sweep.end()} mV"
     :too_few_readings => "the window has too few readings"
+    :dip(dip) => "the readings dip {dip} nA below the baseline"
   }
 }
 
