@@ -3,10 +3,6 @@
 ## Open questions
 - **What does the instrument's server really speak?** SPEC.md gives no protocol, so README.md defines
   one. It has never been tried against a real instrument.
-- **Should a peak that runs over its window's edge be flagged?** It isn't. The baseline then rests
-  on the peak's own flank, so the metal reads low, and the exit code is 0. In README.md's windows, a
-  120 nA lead peak (a bell curve, with σ = 20 mV) reads 96 nA at -520 mV, 5 nA at -550 mV and
-  `no_peak` at -558 mV. It could be `not_measured` instead, if a chemist gives a threshold.
 - **Do windows that share an end overlap?** Taken as yes: a window includes both its ends, so
   -800..-550 beside -550..-300 is refused.
 - **May a peak be reported when the gap is elsewhere in its window?** Taken as no. The gap may hide
@@ -33,6 +29,8 @@
    measured.
 6. The server is never asked faster than the chemist allowed, nor before a wait that it asked for is
    over. A wait of more than a day is cut to a day.
+7. No `peak` or `no_peak` is reported for a window that dips too far, by README.md's rule, and no
+   other window is refused for its dip.
 
 ## Other rules
 - A metal may be left out of the windows file, and is then left out of the report. It can't be

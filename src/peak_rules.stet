@@ -78,8 +78,8 @@ pub spec fn dips_too_far(scan: Scan, window: Window, limit: Int) -> Bool {
   }
 }
 
-pub spec fn is_measurable(scan: Scan, window: Window) -> Bool {
-  has_baseline(scan, window) and not dips_too_far(scan, window, 3000)
+pub spec fn is_measurable(scan: Scan, window: Window, dip_limit: Int) -> Bool {
+  has_baseline(scan, window) and not dips_too_far(scan, window, dip_limit)
 }
 
 pub spec fn has_peak(scan: Scan, window: Window) -> Bool {

@@ -21,7 +21,10 @@ pub type Obstacle = outside_scan | gap | too_few_readings | dip(Nanoamps)
 // A baseline takes a reading at each end, and a peak needs one between them.
 const min_readings = 3
 
-pub fn measure(scan: Scan, window: Window) -> Outcome {
+// How far the readings may dip below the baseline, whatever the peak's height. It allows for noise.
+pub type DipLimit = Nanoamps where 0 <= it <= 200_000_000, "must be from 0 to 200000000"
+
+pub fn measure(scan: Scan, window: Window, dip_limit: DipLimit) -> Outcome {
   // A peak is made only of data that was fetched.
   claim if result is :peak(peak) {
     is_scanned(scan.sweep, peak.low, peak.high) and not has_gap(scan, peak.low, peak.high)
@@ -41,11 +44,11 @@ pub fn measure(scan: Scan, window: Window) -> Outcome {
 
   // The dip is only blamed if there's no other obstacle, and its size is the true one.
   claim (result is :not_measured(:dip(_)))
-    == (has_baseline(scan, window) and peak_rules.dips_too_far(scan, window, 3000))
+    == (has_baseline(scan, window) and peak_rules.dips_too_far(scan, window, dip_limit.units))
   claim if result is :not_measured(:dip(dip)) { is_true_dip(scan, window, dip.units) }
 
   // Any other window with enough readings is measured, by README.md's rules.
-  claim (result is :not_measured(_)) == not is_measurable(scan, window)
+  claim (result is :not_measured(_)) == not is_measurable(scan, window, dip_limit.units)
   claim if result is :no_peak { not has_peak(scan, window) }
   claim if result is :peak(peak) { is_true_peak(scan, window, peak) }
 
@@ -86,6 +89,8 @@ pub fn measure(scan: Scan, window: Window) -> Outcome {
   prove every index in first..end {
     heights[index - first].units == peak_rules.height_at(scan, window, index)
   }
+
+  if excessive_dip(heights, dip_limit) is some(dip) { return :not_measured(:dip(dip)) }
 
   hump = tallest_hump(heights) else return :no_peak
 
@@ -128,7 +133,7 @@ fn subtract_baseline(currents: [Current]) -> List<Nanoamps> {
         )
   }
 
-  claim every height in result { height <= 200_000_000 }
+  claim every height in result { -200_000_000 <= height <= 200_000_000 }
 
   last = currents.size - 1
   rise: Nanoamps = currents[last] - currents[0]
@@ -137,6 +142,15 @@ fn subtract_baseline(currents: [Current]) -> List<Nanoamps> {
       rise.mul_div(index, last, :half_up) else panic("a part of the rise is no larger than it")
     currents[index] - currents[0] - risen
   })
+}
+
+// Returns how far the lowest reading is below the baseline, if that's too far to trust the
+// baseline. It's then likely to rest on a peak's flank, or to cut across a curved background.
+fn excessive_dip(heights: [Nanoamps], limit: DipLimit) -> Nanoamps? {
+  // The ends are on the baseline, so neither of these is below 0.
+  dip = -(heights.min() else panic("a window has readings"))
+  height = heights.max() else panic("a window has readings")
+  if dip > limit and dip * 20 > height { dip } else { none }
 }
 
 // The indexes of a peak's feet and its top.

@@ -16,9 +16,17 @@ fn scan_of(currents: [Current?]) -> Scan {
   }
 }
 
-fn measured(currents: [Current?], low: Potential, high: Potential) -> Outcome {
-  measure(scan_of(currents), Window { metal: :lead, low, high })
+fn measured(
+  currents: [Current?],
+  low: Potential,
+  high: Potential,
+  dip_limit: DipLimit = 3,
+) -> Outcome {
+  measure(scan_of(currents), Window { metal: :lead, low, high }, dip_limit)
 }
+
+// No dip is deeper than this.
+const any_dip: DipLimit = 200_000_000
 
 test "a triangle is measured the same on a flat, a rising and a falling baseline" {
   triangle = Outcome.peak(Peak { potential: -470, height: 8, area: 160, low: -490, high: -450 })
@@ -28,7 +36,7 @@ test "a triangle is measured the same on a flat, a rising and a falling baseline
 }
 
 test "a dip and a second hump aren't part of the peak's area" {
-  expect measured([0, -90, 6, 2, -1, 5, 0], -500, -440)
+  expect measured([0, -90, 6, 2, -1, 5, 0], -500, -440, any_dip)
     == :peak(Peak { potential: -480, height: 6, area: 80, low: -490, high: -460 })
 }
 
@@ -40,7 +48,7 @@ test "the lower potential wins a tie" {
 test "a line or a dip has no peak" {
   expect measured([1, 2, 3, 4], -500, -470) == :no_peak
   expect measured([0, 0.333, 0.667, 1], -500, -470) == :no_peak
-  expect measured([0, -7, -3, 0], -500, -470) == :no_peak
+  expect measured([0, -7, -3, 0], -500, -470, any_dip) == :no_peak
 }
 
 test "what lies outside the window doesn't count, even a gap or a taller peak" {
@@ -66,7 +74,7 @@ test "the widest and tallest peak doesn't overflow" {
   var readings = List.filled(sweep.points, Reading.fetched(100_000_000))
   readings[0] = :fetched(-100_000_000)
   readings[20_000] = :fetched(-100_000_000)
-  expect measure(Scan { sweep, readings }, Window { metal: :lead, low: -10_000, high: 10_000 })
+  expect measure(Scan { sweep, readings }, Window { metal: :lead, low: -10_000, high: 10_000 }, 0)
     is :peak(Peak { height: 200_000_000, area: 3_999_800_000_000, .. })
 }
 
@@ -75,8 +83,39 @@ test "a baseline that's halfway between two values is rounded toward its last re
   expect measured([0.001, 1, 0], -500, -480) is :peak(Peak { height: 1, .. })
 }
 
+test "a dip may equal the limit, but not pass it" {
+  expect measured([0, -3, 0, 10, 0], -500, -460) is :peak(Peak { height: 10, area: 100, .. })
+  expect measured([0, -3.001, 0, 10, 0], -500, -460) == :not_measured(:dip(3.001))
+  expect measured([0, -3, 0], -500, -480) == :no_peak
+  expect measured([0, -3.001, 0], -500, -480) == :not_measured(:dip(3.001))
+  expect measured([0, 0, 0], -500, -480, dip_limit: 0) == :no_peak
+  expect measured([0, -0.001, 0], -500, -480, dip_limit: 0) == :not_measured(:dip(0.001))
+}
+
+test "a dip may equal a twentieth of the peak's height, but not pass it" {
+  expect measured([0, -5, 0, 100, 0], -500, -460) is :peak(Peak { height: 100, .. })
+  expect measured([0, -5, 0, 99.999, 0], -500, -460) == :not_measured(:dip(5))
+}
+
+test "a dip is measured from the rounded baseline, and only inside the window" {
+  expect measured([0, 0.333, 0.667, 1], -500, -470, dip_limit: 0) == :no_peak
+  expect measured([0, 0, 0.001], -500, -480, dip_limit: 0) == :not_measured(:dip(0.001))
+  expect measured([-99, 0, 9, 0, -99], -490, -470) is :peak(Peak { height: 9, .. })
+}
+
+test "the other obstacles come before a dip" {
+  expect measured([0, -90, 0, 0], -500, -469) == :not_measured(:outside_scan)
+  expect measured([0, -90, none, 0], -500, -470) == :not_measured(:gap)
+}
+
+test "the deepest dip doesn't overflow" {
+  currents: List<Current?> = [100_000_000, -100_000_000, 100_000_000]
+  expect measured(currents, -500, -480, 199_999_999.999) == :not_measured(:dip(200_000_000))
+  expect measured(currents, -500, -480, any_dip) == :no_peak
+}
+
 // A slow, plain reading of README.md's rules, in thousandths of a mV and of a nA.
-fn model(sweep: Sweep, currents: [Current?], window: Window) -> Outcome {
+fn model(sweep: Sweep, currents: [Current?], window: Window, dip_limit: DipLimit) -> Outcome {
   (low, high) = (window.low.units, window.high.units)
   potentials = List.filled_by(currents.size, index => sweep.start.units + sweep.step.units * index)
   if potentials.all(x => x > low) or potentials.all(x => x < high) {
@@ -97,7 +136,10 @@ fn model(sweep: Sweep, currents: [Current?], window: Window) -> Outcome {
 
   (top, height) = above.sorted_by(((x, y)) => (-y, x))[0]
   dip = above.map(((_, y)) => max(-y, 0)).max() else panic("there are three readings")
-  if dip > 3000 and 20 * dip > max(height, 0) { return :not_measured(:dip(Nanoamps.units(dip))) }
+  if dip > dip_limit.units and 20 * dip > max(height, 0) {
+    return :not_measured(:dip(Nanoamps.units(dip)))
+  }
+
   if height <= 0 { return :no_peak }
 
   feet = above.filter(((_, y)) => y <= 0).map(((x, _)) => x)
@@ -126,8 +168,12 @@ fn rounded(numerator: Int, denominator: Int) -> Int {
 
 fn expect_agreement(sweep: Sweep, currents: [Current?], low: Potential, high: Potential) {
   window = Window { metal: :lead, low, high }
-  expect measure(Scan { sweep, readings: readings_of(currents) }, window)
-    == model(sweep, currents, window)
+  scan = Scan { sweep, readings: readings_of(currents) }
+
+  // Most drawn scans dip, so it takes the highest limit to have their peaks compared too.
+  for dip_limit in [DipLimit(0), 3, any_dip] {
+    expect measure(scan, window, dip_limit) == model(sweep, currents, window, dip_limit)
+  }
 }
 
 type Level = Int where -9 <= it <= 9
@@ -197,19 +243,19 @@ const lead_window = Window { metal: :lead, low: -555, high: -320 }
 
 test "a peak that has drifted over its window's edge isn't measured" {
   top_mv = each(-520, -550, -558)
-  expect measure(scan_by(mv => 120.0 * bell(mv, top_mv)), lead_window) is :not_measured(_)
+  expect measure(scan_by(mv => 120.0 * bell(mv, top_mv)), lead_window, 3) is :not_measured(_)
 }
 
 test "a peak on a curved background isn't measured" {
   scan = scan_by(mv => 20.0 * bell(mv, -1050) + 16.0 * ((mv + 1050.0) / 150.0).powi(2))
-  expect measure(scan, Window { metal: :zinc, low: -1200, high: -900 }) is :not_measured(_)
+  expect measure(scan, Window { metal: :zinc, low: -1200, high: -900 }, 3) is :not_measured(_)
 }
 
 // This is about the harm, and knows nothing of dips.
 test "wherever a tall peak lies in its window, it reads nearly right or isn't measured" {
   (height, slope) = (each(60.0, 120.0, 5000.0), each(-0.3, 0.0, 0.1))
   for top_mv in -555..=-320 {
-    match measure(scan_by(mv => height * bell(mv, top_mv) + slope * mv), lead_window) {
+    match measure(scan_by(mv => height * bell(mv, top_mv) + slope * mv), lead_window, 3) {
       :peak(peak) => { expect 0.9 * height <= F64(peak.height) <= height + 0.001 }
       outcome => {
         expect outcome is :not_measured(_) and not (-500 <= top_mv <= -375)

@@ -1,7 +1,7 @@
 // The report, which is CSV with a row for each gap and for each metal in each scan.
 import csv
 import ./peak_rules
-import ./peaks { Obstacle, Peak }
+import ./peaks { DipLimit, Obstacle, Peak }
 import ./scans { Loss, Scan, ScanId, position }
 import ./units { Area, Nanoamps, Potential }
 import ./windows { Metal, Window, Windows }
@@ -30,6 +30,8 @@ pub fn Row.is_shortfall(self) -> Bool {
     :not_measured | :gap => true
   }
 }
+
+const dip_limit: DipLimit = 3
 
 pub fn scan_rows(sample: Str, scan_id: ScanId, scan: Scan, windows: Windows) -> List<Row> {
   claim every row in result { row.sample == sample and row.scan == scan_id }
@@ -94,7 +96,7 @@ fn metal_row(sample: Str, scan_id: ScanId, scan: Scan, window: Window) -> Row {
     and is_true_metal_row(result, scan, window)
 
   row = Row { ..window_row(sample, window), scan: scan_id }
-  match peaks.measure(scan, window) {
+  match peaks.measure(scan, window, dip_limit) {
     :peak(peak) => Row {
       ..row,
       finding: :peak,
@@ -205,7 +207,7 @@ spec fn is_bare_row_for(row: Row, window: Window) -> Bool {
 }
 
 spec fn is_true_metal_row(row: Row, scan: Scan, window: Window) -> Bool {
-  is_measurable = peak_rules.is_measurable(scan, window)
+  is_measurable = peak_rules.is_measurable(scan, window, dip_limit.units)
   match row.finding {
     :peak => is_measurable
       and row.metal == window.metal

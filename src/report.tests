@@ -90,3 +90,16 @@ test "the CSV reads back as the same rows" (name: Text, readings: [Reading; 9]) 
   rows = scan_rows("s{name}", "1", any_scan, chosen) + unscanned_rows("s{name}", none, chosen)
   expect csv.decode<Row>(header() + encode(rows), ',') == rows
 }
+
+test "a dip is given as the reason, and costs only its own metal" {
+  dipping = Scan {
+    sweep: Sweep { start: -50, step: 10, points: 6 },
+    readings: [:fetched(0), :fetched(-7.5), :fetched(0), :fetched(0), :fetched(2), :fetched(0)],
+  }
+
+  expect encode(scan_rows("weir", "1", dipping, windows_of("zinc,-50,-30\nlead,-20,0"))) == """
+    weir,1,zinc,not_measured,,,,-50.000,-30.000,the readings dip 7.500 nA below the baseline
+    weir,1,lead,peak,-10.000,2.000,20.000000,-20.000,0.000,
+
+    """
+}
