@@ -38,6 +38,7 @@
 - If two readings are equally high above the baseline, the lower potential is the peak's top.
 - A baseline that's halfway between two multiples of 0.001 nA is rounded toward the window's last
   reading.
+- `--dip-limit` goes by its value, as a window's ends do, so 0.5000 and 5e-1 both mean 0.5.
 - Only a window's tallest peak is reported. Another that's parted from it by a return to the
   baseline adds nothing to its area.
 - A gap outside every window is still reported, and still makes the exit code 1.

@@ -1,4 +1,4 @@
-// peak-puller [--interval TIME] [--attempts N] WINDOWS SAMPLE...
+// peak-puller [--interval TIME] [--attempts N] [--dip-limit NA] WINDOWS SAMPLE...
 //
 // Pulls every scan of each sample from the server at INSTRUMENT_URL, and prints its metal peaks.
 import cli
@@ -7,6 +7,7 @@ import settings
 import system
 import ./instrument { Instrument }
 import ./pace
+import ./peaks { DipLimit }
 import ./report { Row }
 import ./windows { Windows }
 
@@ -19,12 +20,15 @@ data Options {
   samples: Samples,                   // the names of the batch's samples
   interval: pace.Interval = 250ms,    // the least time between two requests
   attempts: instrument.Attempts = 5,  // how many times to ask for a chunk or a list of scans
+  dip_limit: DipLimit = 3,            // how many nA of noise to allow below a baseline
 }
 
 type Sample = Text where not it.is_empty(), "can't be empty"
 type Samples = List<Sample> where it.size > 0
 
-Options is cli.Cli { windows as "WINDOWS", samples as "SAMPLE" }
+Options is cli.Cli {
+  windows as "WINDOWS", samples as "SAMPLE", dip_limit as "--dip-limit NA"
+}
 
 // The ways that a run can fail. Each one holds the message for the user.
 type Failure = incomplete(Text) | bad_setup(Text) | write_failed(Text)
@@ -43,18 +47,19 @@ fn connect(options: Options) -> Instrument {
 }
 
 // Returns how many of the batch's rows are shortfalls.
-fn pull_batch(server: Instrument, samples: [Sample], chosen: Windows) -> Int {
+fn pull_batch(server: Instrument, samples: [Sample], chosen: Windows, dip_limit: DipLimit) -> Int {
   claim if succeeds {
-    every sample in samples { pull_sample(_, sample, chosen) returned _ }
+    every sample in samples { pull_sample(_, sample, chosen, dip_limit) returned _ }
   }
 
+  claim before pull_sample(_, _, _, used_limit) { used_limit == dip_limit }
   claim if succeeds { result >= 0 and (result == 0) == is_complete() }
 
   var shortfalls = 0
   for sample in samples {
     invariant shortfalls >= 0 and (shortfalls == 0) == is_complete()
 
-    shortfalls += pull_sample(server, sample, chosen)
+    shortfalls += pull_sample(server, sample, chosen, dip_limit)
   }
 
   shortfalls
@@ -62,7 +67,7 @@ fn pull_batch(server: Instrument, samples: [Sample], chosen: Windows) -> Int {
 
 // Prints each scan's rows as soon as it's pulled, so that a run that's stopped keeps its results.
 // Returns how many of the rows are shortfalls.
-fn pull_sample(server: Instrument, sample: Str, chosen: Windows) -> Int {
+fn pull_sample(server: Instrument, sample: Str, chosen: Windows, dip_limit: DipLimit) -> Int {
   // Every scan that's listed is pulled, and a sample with none to pull is still reported.
   claim if succeeds {
     Instrument.list_scans(_, sample) called
@@ -82,19 +87,20 @@ fn pull_sample(server: Instrument, sample: Str, chosen: Windows) -> Int {
   // Every scan that's pulled gets its rows, and all rows are printed.
   claim if succeeds {
     after Instrument.pull(_, _, offer) returned scan {
-      report.scan_rows(sample, offer.id, scan, chosen) called
+      report.scan_rows(sample, offer.id, scan, chosen, dip_limit) called
     }
   }
 
   claim if succeeds {
-    (after report.scan_rows(_, _, _, _) returned rows { print_rows(rows) returned _ })
+    (after report.scan_rows(_, _, _, _, _) returned rows { print_rows(rows) returned _ })
       and after report.unscanned_rows(_, _, _) returned rows { print_rows(rows) returned _ }
   }
 
   // No other rows are printed.
   claim before print_rows(rows) {
-    (any report.scan_rows(_, _, _, _) returned made { made == rows })
-      or any report.unscanned_rows(_, _, _) returned made { made == rows }
+    (any report.scan_rows(_, _, _, _, used_limit) returned made {
+      made == rows and used_limit == dip_limit
+    }) or any report.unscanned_rows(_, _, _) returned made { made == rows }
   }
 
   claim if succeeds { result >= 0 and (result == 0) == is_complete() }
@@ -117,7 +123,8 @@ fn pull_sample(server: Instrument, sample: Str, chosen: Windows) -> Int {
       }
     }
 
-    shortfalls += print_rows(report.scan_rows(sample, offer.id, server.pull(sample, offer), chosen))
+    scan = server.pull(sample, offer)
+    shortfalls += print_rows(report.scan_rows(sample, offer.id, scan, chosen, dip_limit))
   }
 
   shortfalls
@@ -148,15 +155,17 @@ fn print(text: Str) {
 
 fn run(options: Options) {
   // A run only succeeds if the whole batch was reported, and nothing was missing.
-  claim if succeeds { pull_batch(_, options.samples, _) returned 0 }
-  claim before pull_batch(_, samples, _) { samples == options.samples }
+  claim if succeeds { pull_batch(_, options.samples, _, _) returned 0 }
+  claim before pull_batch(_, samples, _, dip_limit) {
+    samples == options.samples and dip_limit == options.dip_limit
+  }
 
   chosen = read_windows(options.windows.path())
   server = connect(options)
 
   print(report.header())
   shortfalls = with pace.Turns = pace.turns(options.interval) {
-    pull_batch(server, options.samples, chosen)
+    pull_batch(server, options.samples, chosen, options.dip_limit)
   }
 
   if shortfalls > 0 {

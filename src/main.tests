@@ -9,12 +9,14 @@ with scenarios
 
 // Every scan runs from -1200 to -50 mV in four chunks, and each chunk has one metal's peak.
 // The sample "weir" has two whole scans, "outfall" lacks its third chunk, and "empty" has no scans.
-// Two of the scans of "rerun" have the same id.
+// Two of the scans of "rerun" have the same id. The sample "s" is different: its one scan has
+// the seven `currents`, from -500 to -440 mV.
 shared type FakeInstrument {
   min_spacing: Duration = 0s,
   last_served: Moment = Moment.epoch(),
   requests: Int = 0,
   throttled: Int = 0,
+  currents: Text = "",
 }
 
 FakeInstrument is Peers {
@@ -32,6 +34,10 @@ FakeInstrument is Peers {
       ["GET", "scans"] if sample == "outfall" => listing(["1"])
       ["GET", "scans"] if sample == "empty" => listing([])
       ["GET", "scans"] if sample == "rerun" => listing(["1", "2", "1"])
+      ["GET", "scans"] if sample == "s" => FakeResponse { body: short_listing }
+      ["GET", "chunk"] if sample == "s" => FakeResponse {
+        body: "\{\"start_mv\": -500, \"currents_na\": [{@currents}]\}",
+      }
       ["GET", "chunk"] => chunk(sample, number(request, "scan"), number(request, "index"))
       else => FakeResponse { status: 404 }
     }
@@ -49,6 +55,8 @@ fn listing(ids: [Str]) -> FakeResponse {
   offers = ids.map(id => "\{\"id\": \"{id}\", {shape}\}")
   FakeResponse { body: "\{\"scans\": [{offers.join(", ")}]\}" }
 }
+
+const short_listing = `{"scans": [{"id": "1", "chunk_points": 7, "sweep": {"start_mv": -500, "step_mv": 10, "points": 7}}]}`
 
 fn chunk(sample: Str, scan: Int, index: Int) -> FakeResponse {
   if sample == "outfall" and index == 2 { return FakeResponse { status: 404 } }
@@ -122,6 +130,66 @@ test "a gap outside every window still makes the run incomplete, but a blank doe
       "outfall,1,,gap,,,,-600.000,-350.000,missing on the server",
       "outfall,1,zinc,no_peak,,,,-1050.000,-950.000,",
     ]
+  })
+}
+
+// Returns the exit code and the last row of a run that looks for lead in these currents.
+fn lead_in(currents: Str, options: Str = "") -> (Int, Text) {
+  Peers.currents = currents
+  write_file("w.csv", "metal,from_mv,to_mv\nlead,-500,-440\n")
+  outcome = run_command("{options} w.csv s")
+  (outcome.exit_code, outcome.stdout.lines().last() else panic("there's a header"))
+}
+
+fn refusal(reason: Str) -> (Int, Text) {
+  (1, "s,1,lead,not_measured,,,,-500.000,-440.000,{reason}")
+}
+
+test "a peak's flank isn't reported as no peak, unless the dip limit allows it" {
+  with_tool(() => {
+    flank = "100, 40, 10, 0, 0, 0, 0"
+    expect lead_in(flank) == refusal("the readings dip 56.667 nA below the baseline")
+    expect lead_in(flank, "--dip-limit {each("56.667", "60", "200000000")}")
+      == (0, "s,1,lead,no_peak,,,,-500.000,-440.000,")
+    expect lead_in("100, 40, 10, 0, 0, 0, null") == refusal("the window has a gap")
+  })
+}
+
+test "the dip limit is 3 nA unless it's set" {
+  with_tool(() => {
+    expect lead_in("0, -3, 0, 10, 0, 0, 0")
+      == (0, "s,1,lead,peak,-470.000,10.000,100.000000,-480.000,-460.000,")
+    expect lead_in("0, -3.001, 0, 10, 0, 0, 0")
+      == refusal("the readings dip 3.001 nA below the baseline")
+    expect lead_in("0, -3, 0, 10, 0, 0, 0", "--dip-limit 0.5")
+      == refusal("the readings dip 3.000 nA below the baseline")
+  })
+}
+
+test "a tall peak may dip by a twentieth of its height, whatever the limit" {
+  with_tool(() => {
+    options = each("", "--dip-limit 0")
+    expect lead_in("0, -5, 0, 100, 0, 0, 0", options)
+      == (0, "s,1,lead,peak,-470.000,100.000,1000.000000,-480.000,-460.000,")
+    expect lead_in("0, -5, 0, 99.999, 0, 0, 0", options)
+      == refusal("the readings dip 5.000 nA below the baseline")
+  })
+}
+
+test "a dip limit that's out of range, too fine or not a number is refused before any request" {
+  with_tool(() => {
+    limit = each("-0.001", "0.0005", "200000000.001", "99999999999999999999", "3nA", "NaN", "''")
+    outcome = run_command("--dip-limit {limit} w.csv s")
+    expect outcome.exit_code == 2 and outcome.stdout == "" and outcome.stderr.contains("dip-limit")
+    expect Peers.requests == 0
+  })
+}
+
+test "a dip limit of 0 is accepted, but windows that share an end still aren't" {
+  with_tool(() => {
+    write_file("w.csv", "metal,from_mv,to_mv\nlead,-500,-440\ncadmium,-800,-500\n")
+    outcome = run_command("--dip-limit 0 w.csv s")
+    expect outcome.exit_code == 2 and outcome.stdout == "" and outcome.stderr.contains("overlap")
   })
 }
 

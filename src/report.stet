@@ -31,16 +31,20 @@ pub fn Row.is_shortfall(self) -> Bool {
   }
 }
 
-const dip_limit: DipLimit = 3
-
-pub fn scan_rows(sample: Str, scan_id: ScanId, scan: Scan, windows: Windows) -> List<Row> {
+pub fn scan_rows(
+  sample: Str,
+  scan_id: ScanId,
+  scan: Scan,
+  windows: Windows,
+  dip_limit: DipLimit,
+) -> List<Row> {
   claim every row in result { row.sample == sample and row.scan == scan_id }
 
   // The rows end with one for each window, in order, and all the others are for gaps.
   spec gap_count = result.size - windows.all.size
   claim gap_count >= 0
   claim every index, window in windows.all {
-    is_true_metal_row(result[gap_count + index], scan, window)
+    is_true_metal_row(result[gap_count + index], scan, window, dip_limit)
   }
 
   claim every index in 0..gap_count { is_true_gap_row(result[index], scan) }
@@ -75,10 +79,10 @@ pub fn scan_rows(sample: Str, scan_id: ScanId, scan: Scan, windows: Windows) -> 
     reason: explain_loss(gap.loss),
   })
 
-  gap_rows + windows.all.map(window => metal_row(sample, scan_id, scan, window))
+  gap_rows + windows.all.map(window => metal_row(sample, scan_id, scan, window, dip_limit))
 }
 
-fn metal_row(sample: Str, scan_id: ScanId, scan: Scan, window: Window) -> Row {
+fn metal_row(sample: Str, scan_id: ScanId, scan: Scan, window: Window, dip_limit: DipLimit) -> Row {
   // The rules about a peak hold of the row that reports it, and no other row has a measurement.
   claim result.metal == window.metal
   claim if result.finding == :peak {
@@ -93,7 +97,7 @@ fn metal_row(sample: Str, scan_id: ScanId, scan: Scan, window: Window) -> Row {
 
   claim result.sample == sample
     and result.scan == scan_id
-    and is_true_metal_row(result, scan, window)
+    and is_true_metal_row(result, scan, window, dip_limit)
 
   row = Row { ..window_row(sample, window), scan: scan_id }
   match peaks.measure(scan, window, dip_limit) {
@@ -206,7 +210,7 @@ spec fn is_bare_row_for(row: Row, window: Window) -> Bool {
     and has_no_measurement(row)
 }
 
-spec fn is_true_metal_row(row: Row, scan: Scan, window: Window) -> Bool {
+spec fn is_true_metal_row(row: Row, scan: Scan, window: Window, dip_limit: DipLimit) -> Bool {
   is_measurable = peak_rules.is_measurable(scan, window, dip_limit.units)
   match row.finding {
     :peak => is_measurable

@@ -19,7 +19,7 @@ const scan = Scan {
 
 test "a scan's gaps come first, and then each metal in the windows' order" {
   chosen = windows_of("copper,40,90\nzinc,-50,-25\ncadmium,-20,0\nlead,10,30")
-  rows = scan_rows("weir", "1", scan, chosen)
+  rows = scan_rows("weir", "1", scan, chosen, 3)
   expect header() + encode(rows) == """
     sample,scan,metal,finding,potential_mv,height_na,area_na_mv,from_mv,to_mv,reason
     weir,1,,gap,,,,-10.000,0.000,still throttled at the last attempt
@@ -44,7 +44,7 @@ test "a sample without scans has a row for each metal" {
 }
 
 test "a sample's name can't break its row" {
-  expect encode(scan_rows("weir, left", "1", scan, windows_of("lead,10,30")))
+  expect encode(scan_rows("weir, left", "1", scan, windows_of("lead,10,30"), 3))
     .ends_with("\"weir, left\",1,lead,no_peak,,,,10.000,30.000,\n")
 }
 
@@ -71,7 +71,7 @@ test "gaps at both ends of a sweep, and side by side, have their exact potential
     ],
   }
 
-  expect encode(scan_rows("weir", "1", ragged, windows_of("lead,-5,2.321"))) == """
+  expect encode(scan_rows("weir", "1", ragged, windows_of("lead,-5,2.321"), 3)) == """
     weir,1,,gap,,,,-5.001,-5.001,missing on the server
     weir,1,,gap,,,,2.322,4.763,the server's answer was malformed
     weir,1,,gap,,,,7.204,7.204,no answer from the server
@@ -80,14 +80,19 @@ test "gaps at both ends of a sweep, and side by side, have their exact potential
     """
 }
 
-test "the CSV reads back as the same rows" (name: Text, readings: [Reading; 9]) {
+test "the CSV reads back as the same rows" (
+  name: Text,
+  readings: [Reading; 9],
+  dip_limit: DipLimit,
+) {
   any_scan = Scan {
     sweep: Sweep { start: -10.007, step: 2.441, points: 9 },
     readings: copy readings,
   }
 
   chosen = windows_of("zinc,-10.007,-2\nlead,-1,9.521\ncopper,10,20")
-  rows = scan_rows("s{name}", "1", any_scan, chosen) + unscanned_rows("s{name}", none, chosen)
+  rows =
+    scan_rows("s{name}", "1", any_scan, chosen, dip_limit) + unscanned_rows("s{name}", none, chosen)
   expect csv.decode<Row>(header() + encode(rows), ',') == rows
 }
 
@@ -97,7 +102,8 @@ test "a dip is given as the reason, and costs only its own metal" {
     readings: [:fetched(0), :fetched(-7.5), :fetched(0), :fetched(0), :fetched(2), :fetched(0)],
   }
 
-  expect encode(scan_rows("weir", "1", dipping, windows_of("zinc,-50,-30\nlead,-20,0"))) == """
+  chosen = windows_of("zinc,-50,-30\nlead,-20,0")
+  expect encode(scan_rows("weir", "1", dipping, chosen, 3)) == """
     weir,1,zinc,not_measured,,,,-50.000,-30.000,the readings dip 7.500 nA below the baseline
     weir,1,lead,peak,-10.000,2.000,20.000000,-20.000,0.000,
 
