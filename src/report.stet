@@ -70,7 +70,8 @@ pub fn scan_rows(
     result.any(row => row.is_shortfall())
   }
 
-  gap_rows = scan.gaps().map(gap => Row {
+  gaps = scan.gaps()
+  gap_rows = gaps.map(gap => Row {
     sample,
     scan: scan_id,
     finding: :gap,
@@ -78,6 +79,11 @@ pub fn scan_rows(
     to_mv: scan.sweep.potential(gap.last),
     reason: explain_loss(gap.loss),
   })
+
+  prove every index, gap in gaps {
+    position(scan.sweep, gap.first) == gap_rows[index].from_mv.units
+      and position(scan.sweep, gap.last) == gap_rows[index].to_mv.units
+  }
 
   gap_rows + windows.all.map(window => metal_row(sample, scan_id, scan, window, dip_limit))
 }
