@@ -401,9 +401,9 @@ test "a 429 that doesn't say how long to wait holds back the next chunk for a se
   expect lasts(waits([first_chunk(), status(429), last_chunk()], attempts: 1)[1], 1s)
 }
 
-test "a 429 whose headers are too large to read holds back the next chunk for a second" {
-  reply = answer(429, "x-padding: {"a".repeat(300_000)}")
-  expect lasts(waits([first_chunk(), reply, last_chunk()], attempts: 1)[1], 1s)
+test "a 429 or 503 whose headers are too large to read isn't retried, and costs 30 s" {
+  reply = answer(each(429, 503), "x-padding: {"a".repeat(300_000)}")
+  expect lasts(waits([first_chunk(), reply, last_chunk()])[1], 30s)
 }
 
 test "the waits between attempts double from 1 s to 30 s, less up to half" {

@@ -10,13 +10,15 @@ with scenarios
 // Every scan runs from -1200 to -50 mV in four chunks, and each chunk has one metal's peak.
 // The sample "weir" has two whole scans, "outfall" lacks its third chunk, and "empty" has no scans.
 // Two of the scans of "rerun" have the same id. The sample "s" is different: its one scan has
-// the seven `currents`, from -500 to -440 mV.
+// the seven `currents`, from -500 to -440 mV. The list for "a" is a 503 with `busy_headers`.
 shared type FakeInstrument {
   min_spacing: Duration = 0s,
   last_served: Moment = Moment.epoch(),
   requests: Int = 0,
   throttled: Int = 0,
   currents: Text = "",
+  busy_headers: List<(Text, Text)> = [],
+  last_wait: Duration = 0s,
 }
 
 FakeInstrument is Peers {
@@ -27,6 +29,7 @@ FakeInstrument is Peers {
       return FakeResponse { status: 429, headers: [("retry-after", "1")] }
     }
 
+    @last_wait = request.at - @last_served
     @last_served = request.at
     sample = request.query["sample"]
     match request.route {
@@ -34,6 +37,7 @@ FakeInstrument is Peers {
       ["GET", "scans"] if sample == "outfall" => listing(["1"])
       ["GET", "scans"] if sample == "empty" => listing([])
       ["GET", "scans"] if sample == "rerun" => listing(["1", "2", "1"])
+      ["GET", "scans"] if sample == "a" => FakeResponse { status: 503, headers: @busy_headers }
       ["GET", "scans"] if sample == "s" => FakeResponse { body: short_listing }
       ["GET", "chunk"] if sample == "s" => FakeResponse {
         body: "\{\"start_mv\": -500, \"currents_na\": [{@currents}]\}",
@@ -236,6 +240,15 @@ test "a server that keeps throttling is given up on after the chosen attempts" {
     expect outcome.stdout.lines()[1]
       == "outfall,1,,gap,,,,-1200.000,-50.000,still throttled at the last attempt"
     expect outcome.stdout.count("the window has a gap") == 4
+  })
+}
+
+test "a wait that can't be read holds back the next sample for 30 s, or for a longer one beside it" {
+  with_tool(() => {
+    (values, wait) = each(("20s", 30s), ("20s 45", 45s), ("20s 2", 30s))
+    for value in values.words() { Peers.busy_headers.push(("Retry-After", value)) }
+    expect run_command("--attempts 1 w.csv a b").exit_code == 1 and Peers.requests == 2
+    expect wait <= Peers.last_wait < wait + 1s
   })
 }
 
