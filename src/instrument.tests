@@ -391,10 +391,47 @@ test "a wait of more than a day is cut to a day" {
   expect waits_after_twice(reply).all(wait => lasts(wait, 24h))
 }
 
-test "a wait that's over or unreadable doesn't shorten the interval" {
-  asked = each("0", "-5", "soon", "Sun, 06 Nov 1994 08:49:37 GMT")
+test "a wait that's over doesn't shorten the interval" {
+  asked = each("0", "Sun, 06 Nov 1994 08:49:37 GMT")
   reply = answer(503, "retry-after: {asked}")
   expect lasts(waits([first_chunk(), reply, last_chunk()], attempts: 1)[1], 200ms)
+}
+
+test "a Retry-After that's neither seconds nor a date counts as 30 s, whatever the status" {
+  asked = each("20s", "-5", "soon", "", "45, 2", "2027-03-01T09:00:05Z")
+  reply = answer(each(200, 302, 404, 429, 500, 503, 507), "retry-after: {asked}")
+  expect lasts(waits([first_chunk(), reply, last_chunk()], attempts: 1)[1], 30s)
+}
+
+test "a Retry-After that isn't even text counts as 30 s" {
+  status_line = "HTTP/1.1 {each(429, 503)} Status\r\n"
+  reply = send_and_close(concat([status_line, "RETRY-AFTER: 20", [0xa0], "s\r\n\r\n"]))
+  expect waits_after_twice(reply).all(wait => lasts(wait, 30s))
+}
+
+test "a wait that can't be read doesn't change which answers are tried again" {
+  expect middle_after([answer(507, "retry-after: 20s")]) == both_lost(:status(507))
+  expect middle_after([answer(403, "retry-after: 20s")]) == both_lost(:status(403))
+  expect middle_after([answer(503, "retry-after: 20s"), middle_chunk()])
+    == [:fetched(3), :fetched(4)]
+}
+
+test "a fraction of a second is rounded up" {
+  expect waits_after_twice(answer(503, "retry-after: 2.5")).all(wait => lasts(wait, 3s))
+}
+
+test "any other answer whose headers can't be read asks for no wait" {
+  reply = each(
+    answer(200, "retry-after: 3\r\nx-padding: {"a".repeat(300_000)}"),
+    answer(500, "retry-after: 3\r\nx-padding: {"a".repeat(300_000)}"),
+    answer(302, "retry-after: 3", "content-length: 9\r\n\r\nab"),
+    answer(200, "retry-after: 3", "content-le"),
+  )
+  expect lasts(waits([first_chunk(), reply, last_chunk()], attempts: 1)[1], 200ms)
+}
+
+test "a 503 with no Retry-After asks for no wait" {
+  expect lasts(waits([first_chunk(), status(503), last_chunk()], attempts: 1)[1], 200ms)
 }
 
 test "a 429 that doesn't say how long to wait holds back the next chunk for a second" {
@@ -428,12 +465,29 @@ test "the time that the server takes to answer counts toward the interval" {
 type Delay = Int where 0 <= it <= 1500
 type Ending = whole | cut_off | dropped
 
+// A Retry-After. A garbled one has any byte between its number and a unit.
+type Asked = seconds(u8) | garbled(u8, u8)
+
+fn Asked.header(self) -> List<u8> {
+  match self {
+    :seconds(seconds) => concat(["retry-after: {seconds}\r\n"])
+    :garbled(seconds, byte) => {
+      stray: u8 = if byte is '\r' | '\n' { ' ' } else { byte }  // These would end the header.
+      concat(["Retry-After: {seconds}", [stray], "s\r\n"])
+    }
+  }
+}
+
+fn Asked.ms(self) -> Int {
+  if self is :seconds(seconds) { 1000 * Int(seconds) } else { 30_000 }
+}
+
 // One request's fate. `status` picks one of `all_statuses`.
 data Exchange {
   connect_ms: Delay,
   answer_ms: Delay,
   status: u8,
-  retry_after_s: u8?,
+  retry_afters: List<Asked>,
   ending: Ending,
 }
 
@@ -442,10 +496,10 @@ const all_statuses = [200, 403, 404, 408, 410, 429, 500, 501, 502, 503, 504]
 fn Exchange.reply(self) -> List<Step> {
   if @ending is :dropped { return [Step { after_ms: @answer_ms, action: :reset }] }
   code = all_statuses[@status % all_statuses.size]
-  header = if @retry_after_s is some(seconds) { "retry-after: {seconds}\r\n" } else { "" }
+  headers = @retry_afters.flat_map(asked => asked.header())
   length = if @ending is :whole { 2 } else { 9 }
-  text = "HTTP/1.1 {code} Status\r\n{header}content-length: {length}\r\n\r\nab"
-  [test_peers.send(@answer_ms, text), Step { action: :close }]
+  bytes = concat(["HTTP/1.1 {code} Status\r\n", headers, "content-length: {length}\r\n\r\nab"])
+  [Step { after_ms: @answer_ms, action: :send(bytes) }, Step { action: :close }]
 }
 
 test "whatever the server does, it's never asked too soon" (exchanges: [Exchange; 6]) {
@@ -463,8 +517,9 @@ test "whatever the server does, it's never asked too soon" (exchanges: [Exchange
       exchange = exchanges[requests]
       requests += 1
       earliest_ms = event.at_ms + 200
-      if exchange.ending is not :dropped and exchange.retry_after_s is some(seconds) {
-        earliest_ms = max(earliest_ms, event.at_ms + exchange.answer_ms + 1000 * Int(seconds))
+      if exchange.ending is not :dropped
+          and exchange.retry_afters.map(asked => asked.ms()).max() is some(asked_ms) {
+        earliest_ms = max(earliest_ms, event.at_ms + exchange.answer_ms + asked_ms)
       }
 
       exchange.reply()

@@ -55,16 +55,22 @@ fn asked_wait(response: Response, now: Moment) -> Duration? {
     .max()
 }
 
-// Whether a pause covers every Retry-After in the answer, or a day if that's shorter.
+// Whether a pause covers every Retry-After in the answer, or a day if that's shorter. 30 s stand in
+// for one that can't be read, and for any that a 429 or a 503 may have in headers that can't be.
 spec fn is_long_enough(pause: Duration, answer: SendResult, now: Moment) -> Bool {
   if answer is :response(response) {
     sent_at = time.parse_http(response.header("date") else "", now) else now
-    every value in response.headers.all("retry-after") {
-      if time.parse_retry_after(value, sent_at, 24h) is some(asked) { pause >= asked }
+    every field in response.headers.raw() {
+      if field.0.equals_no_case_ascii("retry-after") {
+        pause >= (time.parse_retry_after(field.1, sent_at, 24h) else 30s)
+      }
     }
+  } else {
+    if answer.status() is some(429 | 503) { pause >= 30s }
   }
 }
 
 spec fn has_retry_after(answer: SendResult) -> Bool {
-  answer is :response(response) and response.headers.all("retry-after").size > 0
+  answer is :response(response)
+    and any field in response.headers.raw() { field.0.equals_no_case_ascii("retry-after") }
 }
