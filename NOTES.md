@@ -10,11 +10,6 @@
 - **Which baseline?** Taken as the straight line through the window's first and last readings.
 - **How small may a peak be?** SPEC.md gives no detection limit, so none is applied, and a blank's
   noise is reported as a small peak.
-- **How long is the wait when the server's can't be read?** The HTTP client passes on no headers if
-  they're cut off, ambiguous or over 256 KiB, or if they belong to a redirect whose body breaks off.
-  Those count as having no Retry-After, as does a value that's neither seconds nor an HTTP date. So
-  the next request may come before the wait is over, against rule 6. A fixed long wait would be
-  safer for the server, and slower after any such hiccup.
 - **Should a run give up on a server that has gone down?** Taken as no: every later chunk still gets
   all of its attempts. By default that's about 12 s a chunk, or a minute if the server is silent.
 - **Should runs share their waits?** Taken as no, since nothing is saved. A run that starts beside
@@ -28,7 +23,9 @@
 5. Nothing goes missing silently: every gap is reported, and so is every metal that couldn't be
    measured.
 6. The server is never asked faster than the chemist allowed, nor before a wait that it asked for is
-   over. A wait of more than a day is cut to a day.
+   over. A wait of more than a day is cut to a day. A Retry-After that can't be read counts as 30 s,
+   and so does an answer that's known to be a 429 or a 503 but whose headers can't be read. Any
+   other answer whose headers can't be read asks for no wait. README.md says which those are.
 7. No `peak` or `no_peak` is reported for a window that dips too far, by README.md's rule, and no
    other window is refused for its dip.
 
@@ -43,13 +40,12 @@
   baseline adds nothing to its area.
 - A gap outside every window is still reported, and still makes the exit code 1.
 - A request is tried again after a 408, 429, 500, 502, 503 or 504, a broken connection, or 10 s
-  without a whole answer, and after a 507 that asks for a wait. It isn't if the answer says
-  `x-should-retry: false`, or after a 429 or 503 whose headers are over 256 KiB. The waits double
-  from about 1 s to 30 s.
+  without a whole answer, and after a 507 that asks for a wait that can be read. It isn't if the
+  answer says `x-should-retry: false`, or after a 429 or 503 whose headers are over 256 KiB. The
+  waits double from about 1 s to 30 s.
 - A 200 that gives no length counts as a broken connection if it's empty or its JSON is unfinished.
-- Retry-After holds back the next request, whatever the answer's status and whatever is asked next.
-  If an answer has several, the longest counts. A 429 without one holds it back for 1 s. A date is
-  counted from the answer's Date header, or by this machine's clock if there's none.
+- A Retry-After's date is counted from the answer's Date header, or by this machine's clock if
+  there's none. Its seconds may have a fraction, which is rounded up.
 - A malformed answer isn't asked for again. None of a malformed chunk is used, and one malformed
   scan in a sample's list, or an id that's there twice, leaves that whole sample unmeasured.
 - A sample whose scans can't be listed, or that has none, gets a `not_measured` row for each metal.

@@ -430,6 +430,14 @@ test "any other answer whose headers can't be read asks for no wait" {
   expect lasts(waits([first_chunk(), reply, last_chunk()], attempts: 1)[1], 200ms)
 }
 
+// The client doesn't pass on the status of these, so README.md names them as an exception.
+test "a 429 or 503 whose headers are cut off or ambiguous is a broken connection" {
+  rest = each("content-le", "content-length: 0\r\ncontent-length: 1\r\n\r\n")
+  reply = answer(each(429, 503), "retry-after: 3", rest)
+  expect middle_after([reply, reply, reply]) == both_lost(:no_answer)
+  expect lasts(waits([first_chunk(), reply, last_chunk()], attempts: 1)[1], 200ms)
+}
+
 test "a 503 with no Retry-After asks for no wait" {
   expect lasts(waits([first_chunk(), status(503), last_chunk()], attempts: 1)[1], 200ms)
 }

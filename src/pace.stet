@@ -35,8 +35,13 @@ fn pause_after(answer: SendResult, interval: Interval, now: Moment) -> Duration 
   claim result <= 24h
   claim is_long_enough(result, answer, now)
 
-  unnamed_wait = if answer.status() == some(429) { throttled_wait } else { 0s }
-  :response(response) = answer else return max(interval, unnamed_wait)
+  :response(response) = answer else {
+    // There are no headers to read, but these statuses are likely to have asked for a wait.
+    hidden_wait = if answer.status() is some(429 | 503) { unreadable_wait } else { 0s }
+    return max(interval, hidden_wait)
+  }
+
+  unnamed_wait = if response.status == 429 { throttled_wait } else { 0s }
   since_arrival = max(response.timing.first_byte - margin(interval), 0s)
   max(interval - since_arrival, asked_wait(response, now) else unnamed_wait)
 }
@@ -46,12 +51,20 @@ const longest_wait = 24h
 // The wait after a 429 that doesn't say how long to wait.
 const throttled_wait = 1s
 
+// What stands in for a wait that can't be read.
+const unreadable_wait = 30s
+
 // Returns the longest wait that an answer asks for, whatever its status.
 fn asked_wait(response: Response, now: Moment) -> Duration? {
   // A date is by the server's clock, which may not agree with ours.
   server_time = time.parse_http(response.header("date") else "", now) else now
-  response.headers.all("retry-after")
-    .filter_map(value => time.parse_retry_after(value, server_time, longest_wait))
+
+  // `headers.all` would leave out a value that isn't UTF-8.
+  response.headers.raw()
+    .filter(((name, _)) => name.equals_no_case_ascii("retry-after"))
+    .map(
+      ((_, value)) => time.parse_retry_after(value, server_time, longest_wait) else unreadable_wait
+    )
     .max()
 }
 
