@@ -1,19 +1,11 @@
 # Notes
 
 ## Open questions
-- **What does the instrument's server really speak?** SPEC.md gives no protocol, so README.md defines
-  one. It has never been tried against a real instrument.
-- **Do windows that share an end overlap?** Taken as yes: a window includes both its ends, so
-  -800..-550 beside -550..-300 is refused.
-- **May a peak be reported when the gap is elsewhere in its window?** Taken as no. The gap may hide
-  a taller peak or an end of the baseline, so that metal isn't measured in that scan.
-- **Which baseline?** Taken as the straight line through the window's first and last readings.
 - **How small may a peak be?** SPEC.md gives no detection limit, so none is applied, and a blank's
   noise is reported as a small peak.
-- **Should a run give up on a server that has gone down?** Taken as no: every later chunk still gets
-  all of its attempts. By default that's about 12 s a chunk, or a minute if the server is silent.
-- **Should runs share their waits?** Taken as no, since nothing is saved. A run that starts beside
-  another, or just after it, knows nothing of that one's interval or Retry-After.
+- **Should headers that are cut off or ambiguous cost 30 s too?** The HTTP client passes on no status
+  for them, so even a 429 isn't known to be one, and asks for no wait. The only way to cover it with
+  this client is to wait 30 s after every such answer, including a 200.
 
 ## Rules that must always hold
 1. A reported peak never spans a gap in the fetched data.
@@ -30,6 +22,16 @@
    other window is refused for its dip.
 
 ## Other rules
+- The server's protocol is the one in README.md.
+- A window includes both its ends, so two that share an end overlap: -800..-550 beside -550..-300 is
+  refused.
+- A gap anywhere in a window leaves its metal unmeasured in that scan, since it may hide a taller
+  peak or an end of the baseline.
+- The baseline is always a straight line, through the window's first and last readings.
+- A run never gives up on the server: every later chunk still gets all of its attempts. By default
+  that's about 12 s a chunk if the server is down, or a minute if it's silent.
+- Runs don't share their waits. One that starts beside another, or just after it, knows nothing of
+  that one's interval or Retry-After.
 - A metal may be left out of the windows file, and is then left out of the report. It can't be
   listed twice, and the file needs at least one window.
 - If two readings are equally high above the baseline, the lower potential is the peak's top.
@@ -52,4 +54,4 @@
 - Samples are reported in the order given, twice if they're named twice, and scans in the server's
   order. A scan's gaps come first, and then its metals in the order of the windows file.
 - `--interval` is counted from when a request was sent, however long it took to connect, and a tenth
-  more (up to 1 s) is left for it to arrive. It paces one run.
+  more (up to 1 s) is left for it to arrive.
