@@ -3,9 +3,9 @@
 ## Open questions
 - **How small may a peak be?** SPEC.md gives no detection limit, so none is applied, and a blank's
   noise is reported as a small peak.
-- **Should headers that are cut off or ambiguous cost 30 s too?** The HTTP client passes on no status
-  for them, so even a 429 isn't known to be one, and asks for no wait. The only way to cover it with
-  this client is to wait 30 s after every such answer, including a 200.
+- **Should headers that are cut off or ambiguous cost 30 s too?** The HTTP client passes on no
+  status for them, so even a 429 isn't known to be one, and asks for no wait. Covering it with this
+  client would mean waiting 30 s after every such answer, including a 200.
 
 ## Rules that must always hold
 1. A reported peak never spans a gap in the fetched data.
