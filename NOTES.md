@@ -1,11 +1,7 @@
 # Notes
 
 ## Open questions
-- **How small may a peak be?** SPEC.md gives no detection limit, so none is applied, and a blank's
-  noise is reported as a small peak.
-- **Should headers that are cut off or ambiguous cost 30 s too?** The HTTP client passes on no
-  status for them, so even a 429 isn't known to be one, and asks for no wait. Covering it with this
-  client would mean waiting 30 s after every such answer, including a 200.
+None.
 
 ## Rules that must always hold
 1. A reported peak never spans a gap in the fetched data.
@@ -17,12 +13,19 @@
 6. The server is never asked faster than the chemist allowed, nor before a wait that it asked for is
    over. A wait of more than a day is cut to a day. A Retry-After that can't be read counts as 30 s,
    and so does an answer that's known to be a 429 or a 503 but whose headers can't be read. Any
-   other answer whose headers can't be read asks for no wait. README.md says which those are.
+   other answer whose headers can't be read asks for no wait, even a 429 whose headers are cut off
+   or ambiguous. README.md says which those are.
 7. No `peak` or `no_peak` is reported for a window that dips too far, by README.md's rule, and no
    other window is refused for its dip.
+8. A concentration is only reported above its detection limit, from a rising line that fits.
+9. No scan counts twice in a result. One that wasn't measured never counts as a height, and is
+   counted as left out.
+10. Every site and metal in a plan gets exactly one row.
 
 ## Other rules
 - The server's protocol is the one in README.md.
+- A pulled report has no detection limit, so a blank's noise is a small peak there. Only `quantify`
+  applies one.
 - A window includes both its ends, so two that share an end overlap: -800..-550 beside -550..-300 is
   refused.
 - A gap anywhere in a window leaves its metal unmeasured in that scan, since it may hide a taller
@@ -55,3 +58,12 @@
   order. A scan's gaps come first, and then its metals in the order of the windows file.
 - `--interval` is counted from when a request was sent, however long it took to connect, and a tenth
   more (up to 1 s) is left for it to arrive.
+- `quantify` is the command only as the first argument. Anywhere else it's a name like any other.
+- Spaces around a plan's cells are dropped, as in the windows file. Sites and samples are otherwise
+  matched exactly, including their case. A row of only commas has an empty site, and is refused.
+- A plan's numbers go by their value, so 1, 1.0000 and 1e0 are the same amount.
+- A report needs all ten of its columns, in any order. One with no rows is accepted, but an empty
+  file isn't.
+- Every row of a report needs a known finding, and every `peak` a height with at most three
+  decimals, even if the plan doesn't use it. No other cell is checked, so a row for an unknown metal
+  changes nothing.
