@@ -1,0 +1,77 @@
+// The chemist's plan, which says what each sample is: a blank, or a site's water with an addition.
+import csv
+import ./tables { BadLine }
+import ./windows { Metal }
+
+// What was added to each litre of the water.
+type Micrograms = Decimal(3)
+pub type Amount = Micrograms where 0 <= it <= 1_000_000
+
+type Factor = Decimal(3)
+pub type Dilution = Factor where 1 <= it <= 1000, "must be from 1 to 1000"
+
+pub type Role = blank | added(Amount)
+
+pub data Entry { line: Int, site: Text, metal: Metal, sample: Text, role: Role, dilution: Dilution }
+
+pub type Plan { pub readonly entries: List<Entry> }
+
+pub type Refusal = no_rows | repeated(Entry)
+
+pub Refusal is Shown {
+  fn text(self) -> Text {
+    match self {
+      :no_rows => "the plan has no rows"
+      :repeated(entry) => "{entry.sample} is listed twice for {entry.metal.name} at {entry.site}, on line {entry.line}"
+    }
+  }
+}
+
+pub fn Plan.new(take entries: List<Entry>) -> Plan {
+  if entries.is_empty() { fail Refusal.no_rows }
+
+  var seen = Set<(Text, Metal, Text)>()
+  for entry in entries {
+    if not seen.add((entry.site, entry.metal, entry.sample)) { fail Refusal.repeated(entry) }
+  }
+
+  Plan { entries }
+}
+
+type Name = Text where not it.is_empty(), "can't be empty"
+
+data Cells is csv.Csv {
+  site: Name,
+  metal: Metal,
+  sample: Name,
+  added_ug_l: Text,
+  dilution: Dilution?,
+}
+
+// Reads CSV with the columns site, metal, sample, added_ug_l and perhaps dilution.
+pub fn parse(text: Str) -> Plan {
+  options = csv.RecordOptions { allow_missing: ["dilution"], trim_cells: true }
+  var entries = List<Entry>()
+  tables.each_row<Cells>(text, options, (cells, line) => {
+    role = parse_role(cells.added_ug_l) else fail BadLine {
+      line,
+      problem: "added_ug_l: must be blank, or from 0 to 1000000 with at most three decimals",
+    }
+
+    entries.push(Entry {
+      line,
+      site: cells.site,
+      metal: cells.metal,
+      sample: cells.sample,
+      role,
+      dilution: cells.dilution else 1,
+    })
+  })
+
+  Plan(entries)
+}
+
+fn parse_role(cell: Str) -> Role? {
+  if cell == "blank" { return :blank }
+  :added(try Amount.of(try Micrograms.read(cell)))
+}

@@ -1,0 +1,35 @@
+// What the readers of plans and of saved reports share.
+import csv
+
+pub data BadLine { line: Int, problem: Text }
+
+// It's worded like the csv package's own failures.
+pub BadLine is Shown {
+  fn text(self) -> Text { "{@problem}, on line {@line}" }
+}
+
+// Calls `handle` with each row of CSV text, and the line that it starts on. The text needs all of
+// T's columns, apart from those that `options` lets it lack, and may have no other.
+pub fn each_row<T: csv.Csv + Owned>(
+  text: Str,
+  options: csv.RecordOptions,
+  handle: fn(T, Int) fails BadLine,
+) {
+  var reader = csv.named_reader(text, ',')
+  if options.trim_cells { reader.rename_columns(name => name.trim()) }
+
+  columns = csv.column_names<T>()
+  for name in reader.names {
+    if not columns.has(name) {
+      fail BadLine { line: reader.line, problem: "there's an unknown column, \"{name}\"" }
+    }
+  }
+
+  for name in columns {
+    if not reader.names.has(name) and not options.allow_missing.has(name) {
+      fail BadLine { line: reader.line, problem: "the column {name} is missing" }
+    }
+  }
+
+  while reader.next() { handle(reader.decode<T>(options), reader.line) }
+}
