@@ -52,7 +52,7 @@ data Cells is csv.Csv {
 pub fn parse(text: Str) -> Plan {
   options = csv.RecordOptions { allow_missing: ["dilution"], trim_cells: true }
   var entries = List<Entry>()
-  tables.each_row<Cells>(text, options, (cells, line) => {
+  tables.each_row<Cells>(text, csv.column_names<Cells>(), options, (cells, line) => {
     role = parse_role(cells.added_ug_l) else fail BadLine {
       line,
       problem: "added_ug_l: must be blank, or from 0 to 1000000 with at most three decimals",

@@ -9,16 +9,16 @@ pub BadLine is Shown {
 }
 
 // Calls `handle` with each row of CSV text, and the line that it starts on. The text needs all of
-// T's columns, apart from those that `options` lets it lack, and may have no other.
+// the `columns`, apart from those that `options` lets it lack, and may have no other.
 pub fn each_row<T: csv.Csv + Owned>(
   text: Str,
+  columns: [Text],
   options: csv.RecordOptions,
   handle: fn(T, Int) fails BadLine,
 ) {
   var reader = csv.named_reader(text, ',')
   if options.trim_cells { reader.rename_columns(name => name.trim()) }
 
-  columns = csv.column_names<T>()
   for name in reader.names {
     if not columns.has(name) {
       fail BadLine { line: reader.line, problem: "there's an unknown column, \"{name}\"" }
