@@ -4,10 +4,10 @@ import ./tables { BadLine }
 import ./windows { Metal }
 
 // What was added to each litre of the water.
-type Micrograms = Decimal(3)
+pub type Micrograms = Decimal(3)
 pub type Amount = Micrograms where 0 <= it <= 1_000_000
 
-type Factor = Decimal(3)
+pub type Factor = Decimal(3)
 pub type Dilution = Factor where 1 <= it <= 1000, "must be from 1 to 1000"
 
 pub type Role = blank | added(Amount)
