@@ -58,7 +58,8 @@ None.
   order. A scan's gaps come first, and then its metals in the order of the windows file.
 - `--interval` is counted from when a request was sent, however long it took to connect, and a tenth
   more (up to 1 s) is left for it to arrive.
-- `quantify` is the command only as the first argument. Anywhere else it's a name like any other.
+- `quantify` is the command only in the windows file's place, so a sample may have that name.
+  Pulling's options are accepted with it, and change nothing.
 - Spaces around a plan's cells are dropped, as in the windows file. Sites and samples are otherwise
   matched exactly, including their case. A row of only commas has an empty site, and is refused.
 - A plan's numbers go by their value, so 1, 1.0000 and 1e0 are the same amount.

@@ -1,33 +1,46 @@
 // peak-puller [--interval TIME] [--attempts N] [--dip-limit NA] WINDOWS SAMPLE...
+// peak-puller quantify PLAN REPORT...
 //
-// Pulls every scan of each sample from the server at INSTRUMENT_URL, and prints its metal peaks.
+// Pulls every scan of each sample from the server at INSTRUMENT_URL, and prints its metal peaks. Or
+// works out concentrations from the reports of earlier pulls.
 import cli
 import io
 import settings
 import system
+import ./heights { Heights, Measurement }
 import ./instrument { Instrument }
 import ./pace
 import ./peaks { DipLimit }
+import ./plans { Plan }
 import ./report { Row }
+import ./results
 import ./windows { Windows }
 
 // No request can go round the pacing.
 claim never uses network except [instrument.Instrument.attempt]
 
 // Pulls stripping scans from the server at INSTRUMENT_URL, and prints their metal peaks as CSV.
+// The options only affect pulling.
 data Options {
-  windows: cli.File,                  // a CSV file with the columns metal, from_mv and to_mv
-  samples: Samples,                   // the names of the batch's samples
+  windows: cli.File?,                 // a CSV file with the columns metal, from_mv and to_mv
+  samples: List<Sample>,              // the names of the batch's samples
   interval: pace.Interval = 250ms,    // the least time between two requests
   attempts: instrument.Attempts = 5,  // how many times to ask for a chunk or a list of scans
   dip_limit: DipLimit = 3,            // how many nA of noise to allow below a baseline
+  command: Command?,
 }
+  where command is not none or (windows is not none and samples.size > 0),
+    "too few arguments for WINDOWS SAMPLE...: expected at least 2"
+
+type Command =
+  // print µg/L from saved reports, by standard addition
+  | quantify(plan: cli.File, report: Reports)
 
 type Sample = Text where not it.is_empty(), "can't be empty"
-type Samples = List<Sample> where it.size > 0
+type Reports = List<cli.File> where it.size > 0
 
 Options is cli.Cli {
-  windows as "WINDOWS", samples as "SAMPLE", dip_limit as "--dip-limit NA"
+  windows as "WINDOWS", samples as "SAMPLE", dip_limit as "--dip-limit NA", command as "COMMAND"
 }
 
 // The ways that a run can fail. Each one holds the message for the user.
@@ -153,14 +166,15 @@ fn print(text: Str) {
   io.write_stdout(text) catch e { fail Failure.write_failed("the report was cut short: {e}") }
 }
 
-fn run(options: Options) {
+fn pull(options: Options) {
   // A run only succeeds if the whole batch was reported, and nothing was missing.
   claim if succeeds { pull_batch(_, options.samples, _, _) returned 0 }
   claim before pull_batch(_, samples, _, dip_limit) {
     samples == options.samples and dip_limit == options.dip_limit
   }
 
-  chosen = read_windows(options.windows.path())
+  windows_file = options.windows else panic("a command line with no command has a windows file")
+  chosen = read_windows(windows_file.path())
   server = connect(options)
 
   print(report.header())
@@ -172,6 +186,40 @@ fn run(options: Options) {
     fail Failure.incomplete(
       "incomplete: see {shortfalls.with_noun("row", "rows")} marked gap or not_measured"
     )
+  }
+}
+
+fn read_plan(file: Path) -> Plan {
+  text = io.read_text(file) catch e { fail Failure.bad_setup("{e}") }
+  plans.parse(text) catch e { fail Failure.bad_setup("{file}: {e}") }
+}
+
+fn read_report(file: Path) -> List<Measurement> {
+  text = io.read_text(file) catch e { fail Failure.bad_setup("{e}") }
+  heights.parse(text) catch e { fail Failure.bad_setup("{file}: {e}") }
+}
+
+fn quantify(plan_file: Path, reports: [cli.File]) {
+  plan = read_plan(plan_file)
+  var measurements = List<Measurement>()
+  for file in reports { measurements += read_report(file.path()) }
+
+  rows = results.rows(plan, Heights(measurements))
+  print(results.encode(rows))
+
+  shortfalls = rows.count(row => row.is_shortfall())
+  if shortfalls > 0 {
+    count = shortfalls.with_noun("row", "rows")
+    fail Failure.incomplete("incomplete: see {count} marked not_quantified or with scans left out")
+  }
+}
+
+fn run(options: Options) {
+  claim if succeeds and options.command is none { pull(options) returned _ }
+
+  match options.command {
+    none => pull(options)
+    some(:quantify(plan, reports)) => quantify(plan.path(), reports)
   }
 }
 

@@ -334,3 +334,179 @@ test "two chemists who share the throttle both get honest reports" {
     expect Peers.throttled > 0
   })
 }
+
+// The tests below are for quantify, which runs with no server's address.
+fn offline(scene: fn()) { scenarios.run(main, autostart: false, scene) }
+
+// Each report is a file's name, and its rows after the header.
+fn quantified(plan: Str, reports: [(Str, Str)]) -> CommandResult {
+  write_file("plan.csv", "{plan}\n")
+  for (name, rows) in reports { write_file(name, "{report_header}{rows}\n") }
+  run_command("quantify plan.csv {reports.map(saved => saved.0).join(" ")}")
+}
+
+fn refused(message: Str) -> CommandResult {
+  CommandResult { exit_code: 2, stderr: "peak-puller: {message}\n" }
+}
+
+const report_header =
+  "sample,scan,metal,finding,potential_mv,height_na,area_na_mv,from_mv,to_mv,reason\n"
+
+const results_header = "site,metal,finding,ug_l,limit_ug_l,blank_ug_l,r2,scans,left_out,reason\n"
+const weir_plan = "site,metal,sample,added_ug_l\nw,lead,weir,0"
+
+test "each site and metal gets its concentration, from shared blanks and diluted samples" {
+  plan = """
+    site,metal,sample,added_ug_l,dilution
+    weir,lead,b,blank,
+    outfall,lead,o0,0,1
+    weir,zinc,b,blank,
+    weir,lead,w0,0,
+    weir,lead,w1,1,
+    weir,lead,w2,2,
+    weir,zinc,w0,0,
+    weir,zinc,w1,5,
+    weir,zinc,w2,10,
+    outfall,lead,o1,10,1.25
+    outfall,lead,o2,20,1.5
+    outfall,lead,b,blank,
+    """
+
+  saved = """
+    b,1,lead,peak,-440.000,1.000,50.000000,-490.000,-390.000,
+    b,2,lead,peak,-440.000,2.000,100.000000,-490.000,-390.000,
+    b,3,lead,peak,-440.000,3.000,150.000000,-490.000,-390.000,
+    b,1,zinc,no_peak,,,,-1200.000,-900.000,
+    b,2,zinc,no_peak,,,,-1200.000,-900.000,
+    b,3,zinc,peak,-1050.000,3.000,150.000000,-1100.000,-1000.000,
+    w0,1,lead,peak,-440.000,21.000,1050.000000,-490.000,-390.000,
+    w0,2,lead,peak,-440.000,23.000,1150.000000,-490.000,-390.000,
+    w0,1,zinc,peak,-1050.000,11.000,550.000000,-1100.000,-1000.000,
+    w1,1,lead,peak,-440.000,32.000,1600.000000,-490.000,-390.000,
+    w1,1,zinc,peak,-1050.000,26.000,1300.000000,-1100.000,-1000.000,
+    w2,1,lead,peak,-440.000,42.000,2100.000000,-490.000,-390.000,
+    w2,1,zinc,peak,-1050.000,41.000,2050.000000,-1100.000,-1000.000,
+    o0,1,lead,peak,-440.000,50.000,2500.000000,-490.000,-390.000,
+    o1,1,lead,peak,-440.000,80.000,4000.000000,-490.000,-390.000,
+    o2,1,lead,peak,-440.000,100.000,5000.000000,-490.000,-390.000,
+    other,1,,gap,,,,-440.000,-392.000,missing on the server
+    other,1,lead,not_measured,,,,-555.000,-320.000,the window has a gap
+    """
+
+  offline(() => {
+    outcome = quantified(plan, [("report.csv", saved)])
+    expect outcome.exit_code == 0
+    expect outcome.stdout == results_header + """
+      weir,lead,found,2.000,0.300,0.200,0.9928,7,0,
+      outfall,lead,found,9.600,0.600,0.400,1.0000,6,0,
+      weir,zinc,found,3.333,1.732,0.333,1.0000,6,0,
+
+      """
+  })
+}
+
+test "a plan with a sample twice for a site and metal is refused" {
+  plan = """
+    site,metal,sample,added_ug_l
+    w,lead,b,blank
+    w,lead,w0,0
+    w,lead,w1,1
+    w,lead,w2,2
+    w,lead,w1,3
+    """
+
+  saved = """
+    b,1,lead,peak,-440.000,1.000,50.000000,-490.000,-390.000,
+    b,2,lead,peak,-440.000,2.000,100.000000,-490.000,-390.000,
+    b,3,lead,peak,-440.000,3.000,150.000000,-490.000,-390.000,
+    w0,1,lead,peak,-440.000,22.000,1100.000000,-490.000,-390.000,
+    w1,1,lead,peak,-440.000,32.000,1600.000000,-490.000,-390.000,
+    w2,1,lead,peak,-440.000,42.000,2100.000000,-490.000,-390.000,
+    """
+
+  offline(() => {
+    outcome = quantified(plan, [("report.csv", saved)])
+    expect outcome == refused("plan.csv: w1 is listed twice for lead at w, on line 6")
+  })
+}
+
+test "a peak with no height is refused, even in the last report" {
+  plan = """
+    site,metal,sample,added_ug_l
+    w,lead,b,blank
+    w,lead,w0,0
+    w,lead,w1,1
+    w,lead,w2,2
+    """
+
+  first = """
+    b,1,lead,peak,-440.000,1.000,50.000000,-490.000,-390.000,
+    b,2,lead,peak,-440.000,2.000,100.000000,-490.000,-390.000,
+    b,3,lead,peak,-440.000,3.000,150.000000,-490.000,-390.000,
+    w0,1,lead,peak,-440.000,22.000,1100.000000,-490.000,-390.000,
+    w1,1,lead,peak,-440.000,32.000,1600.000000,-490.000,-390.000,
+    w2,1,lead,peak,-440.000,42.000,2100.000000,-490.000,-390.000,
+    """
+
+  rerun = """
+    w1,1,lead,peak,-440.000,,1600.000000,-490.000,-390.000,
+    """
+
+  offline(() => {
+    outcome = quantified(plan, [("report.csv", first), ("rerun.csv", rerun)])
+    expect outcome == refused(
+      "rerun.csv: height_na: must be above 0 and up to 200000000, with at most three decimals, on line 2"
+    )
+  })
+}
+
+test "a pulled report is read as it was printed, with no further request" {
+  with_tool(() => {
+    write_file("plan.csv", "{weir_plan}\nw,lead,outfall,1")
+    write_file("saved.csv", run_command("w.csv weir outfall typo").stdout)
+    requests = Peers.requests
+    expect run_command("quantify plan.csv saved.csv") == CommandResult {
+      exit_code: 1,
+      stdout: "{results_header}w,lead,not_quantified,,,,,2,1,no height for outfall\n",
+      stderr: "peak-puller: incomplete: see 1 row marked not_quantified or with scans left out\n",
+    }
+
+    expect Peers.requests == requests
+  })
+}
+
+test "a plan or a report that's missing is refused, and so is a command that lacks one" {
+  offline(() => {
+    write_file("plan.csv", weir_plan)
+    write_file("saved.csv", weir_report)
+    expect run_command("quantify {each("x.csv saved.csv", "plan.csv saved.csv x.csv")}")
+      == refused("\"x.csv\": no such file or folder")
+    expect run_command("quantify plan.csv")
+      == refused("too few arguments for PLAN REPORT...: expected at least 2 (see --help)")
+  })
+}
+
+test "results that can't be written end the run with 3" {
+  offline(() => {
+    write_file("plan.csv", weir_plan)
+    write_file("saved.csv", weir_report)
+    process = start_command("quantify plan.csv saved.csv")
+    process.close_output()
+    expect process.wait_for_exit(1m) == 3
+  })
+}
+
+test "the help mentions quantify" {
+  offline(() => {
+    expect run_command("--help").stdout.contains("quantify PLAN REPORT...")
+  })
+}
+
+test "a windows file or a sample may still be called quantify or help" {
+  with_tool(() => {
+    (name, argument) = each(("quantify", "./quantify"), ("help", "help"))
+    write_file(name, windows_file)
+    expect run_command("{argument} weir") == CommandResult { stdout: weir_report }
+    expect run_command("w.csv {name}").stdout.lines()[1].starts_with("{name},,zinc,not_measured,")
+  })
+}
