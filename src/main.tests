@@ -405,6 +405,237 @@ test "each site and metal gets its concentration, from shared blanks and diluted
   })
 }
 
+test "a scan that wasn't measured is left out, and one that's repeated counts once" {
+  plan = """
+    site,metal,sample,added_ug_l
+    w,lead,b,blank
+    w,lead,w0,0
+    w,lead,w1,1
+    w,lead,w2,2
+    """
+
+  saved = """
+    b,1,lead,peak,-440.000,1.000,50.000000,-490.000,-390.000,
+    b,2,lead,peak,-440.000,2.000,100.000000,-490.000,-390.000,
+    b,3,lead,peak,-440.000,3.000,150.000000,-490.000,-390.000,
+    b,4,,gap,,,,-440.000,-392.000,missing on the server
+    b,4,lead,not_measured,,,,-555.000,-320.000,the window has a gap
+    w0,1,lead,peak,-440.000,22.000,1100.000000,-490.000,-390.000,
+    w0,2,,gap,,,,-440.000,-392.000,missing on the server
+    w0,2,lead,not_measured,,,,-555.000,-320.000,the window has a gap
+    w1,1,lead,peak,-440.000,32.000,1600.000000,-490.000,-390.000,
+    w2,1,lead,peak,-440.000,42.000,2100.000000,-490.000,-390.000,
+    w1,1,lead,peak,-440.000,32.000,1600.000000,-490.000,-390.000,
+    """
+
+  offline(() => {
+    outcome = quantified(plan, [("report.csv", saved)])
+    expect outcome.exit_code == 1
+    expect outcome.stdout == results_header + """
+      w,lead,found,2.000,0.300,0.200,1.0000,6,2,
+
+      """
+  })
+}
+
+test "a rerun fills a gap or replaces a height, but never takes one away" {
+  plan = """
+    site,metal,sample,added_ug_l
+    w,lead,b,blank
+    w,lead,w0,0
+    w,lead,w1,1
+    w,lead,w2,2
+    """
+
+  first = """
+    b,1,lead,peak,-440.000,1.000,50.000000,-490.000,-390.000,
+    b,2,lead,peak,-440.000,2.000,100.000000,-490.000,-390.000,
+    b,3,lead,peak,-440.000,3.000,150.000000,-490.000,-390.000,
+    w0,1,lead,peak,-440.000,21.000,1050.000000,-490.000,-390.000,
+    w0,2,,gap,,,,-440.000,-392.000,missing on the server
+    w0,2,lead,not_measured,,,,-555.000,-320.000,the window has a gap
+    w1,1,lead,peak,-440.000,90.000,4500.000000,-490.000,-390.000,
+    w2,,lead,not_measured,,,,-555.000,-320.000,no list of scans: no answer from the server
+    """
+
+  rerun = """
+    w0,1,,gap,,,,-440.000,-392.000,missing on the server
+    w0,1,lead,not_measured,,,,-555.000,-320.000,the window has a gap
+    w0,2,lead,peak,-440.000,23.000,1150.000000,-490.000,-390.000,
+    w1,1,lead,peak,-440.000,32.000,1600.000000,-490.000,-390.000,
+    w2,1,lead,peak,-440.000,42.000,2100.000000,-490.000,-390.000,
+    b,,lead,not_measured,,,,-555.000,-320.000,no list of scans: no answer from the server
+    """
+
+  offline(() => {
+    outcome = quantified(plan, [("report.csv", first), ("rerun.csv", rerun)])
+    expect outcome.exit_code == 0
+    expect outcome.stdout == results_header + """
+      w,lead,found,2.000,0.300,0.200,0.9928,7,0,
+
+      """
+  })
+}
+
+test "a concentration at or under its limit isn't reported" {
+  plan = """
+    site,metal,sample,added_ug_l
+    at,lead,b,blank
+    at,lead,at0,0
+    at,lead,at1,1
+    at,lead,at2,2
+    over,lead,b,blank
+    over,lead,over0,0
+    over,lead,over1,1
+    over,lead,over2,2
+    under,lead,b,blank
+    under,lead,under0,0
+    under,lead,under1,1
+    under,lead,under2,2
+    bent,lead,z,blank
+    bent,lead,bent0,0
+    bent,lead,bent1,1
+    bent,lead,bent2,2
+    """
+
+  saved = """
+    b,1,lead,peak,-440.000,1.000,50.000000,-490.000,-390.000,
+    b,2,lead,peak,-440.000,2.000,100.000000,-490.000,-390.000,
+    b,3,lead,peak,-440.000,3.000,150.000000,-490.000,-390.000,
+    z,1,lead,no_peak,,,,-555.000,-320.000,
+    z,2,lead,no_peak,,,,-555.000,-320.000,
+    z,3,lead,no_peak,,,,-555.000,-320.000,
+    at0,1,lead,peak,-440.000,5.004,250.200000,-490.000,-390.000,
+    at1,1,lead,peak,-440.000,15.004,750.200000,-490.000,-390.000,
+    at2,1,lead,peak,-440.000,25.004,1250.200000,-490.000,-390.000,
+    over0,1,lead,peak,-440.000,5.005,250.250000,-490.000,-390.000,
+    over1,1,lead,peak,-440.000,15.005,750.250000,-490.000,-390.000,
+    over2,1,lead,peak,-440.000,25.005,1250.250000,-490.000,-390.000,
+    under0,1,lead,no_peak,,,,-555.000,-320.000,
+    under1,1,lead,peak,-440.000,10.000,500.000000,-490.000,-390.000,
+    under2,1,lead,peak,-440.000,20.000,1000.000000,-490.000,-390.000,
+    bent0,1,lead,no_peak,,,,-555.000,-320.000,
+    bent1,1,lead,peak,-440.000,11.000,550.000000,-490.000,-390.000,
+    bent2,1,lead,peak,-440.000,20.000,1000.000000,-490.000,-390.000,
+    """
+
+  offline(() => {
+    outcome = quantified(plan, [("report.csv", saved)])
+    expect outcome.exit_code == 0
+    expect outcome.stdout == results_header + """
+      at,lead,below_limit,,0.300,0.200,1.0000,6,0,
+      over,lead,found,0.301,0.300,0.200,1.0000,6,0,
+      under,lead,below_limit,,0.300,0.200,1.0000,6,0,
+      bent,lead,below_limit,,0.001,0.000,0.9967,6,0,
+
+      """
+  })
+}
+
+test "each reason for not quantifying is given" {
+  plan = """
+    site,metal,sample,added_ug_l
+    lost,lead,b,blank
+    lost,lead,gone,0
+    lost,lead,absent,1
+    lost,lead,r2,2
+    blanks,lead,two,blank
+    blanks,lead,r0,0
+    blanks,lead,r1,1
+    same,lead,b,blank
+    same,lead,r0,0
+    same,lead,r1,1
+    same,lead,r2,1.0
+    nozero,lead,b,blank
+    nozero,lead,r0,1
+    nozero,lead,r1,2
+    nozero,lead,r2,3
+    level,lead,b,blank
+    level,lead,r0,0
+    level,lead,r1,1
+    level,lead,again,2
+    spike,lead,b,blank
+    spike,lead,r0,0
+    spike,lead,high,1
+    spike,lead,r2,2
+    """
+
+  saved = """
+    b,1,lead,peak,-440.000,1.000,50.000000,-490.000,-390.000,
+    b,2,lead,peak,-440.000,2.000,100.000000,-490.000,-390.000,
+    b,3,lead,peak,-440.000,3.000,150.000000,-490.000,-390.000,
+    two,1,lead,peak,-440.000,1.000,50.000000,-490.000,-390.000,
+    two,2,lead,peak,-440.000,2.000,100.000000,-490.000,-390.000,
+    gone,1,,gap,,,,-440.000,-392.000,missing on the server
+    gone,1,lead,not_measured,,,,-555.000,-320.000,the window has a gap
+    r0,1,lead,peak,-440.000,22.000,1100.000000,-490.000,-390.000,
+    r1,1,lead,peak,-440.000,32.000,1600.000000,-490.000,-390.000,
+    r2,1,lead,peak,-440.000,42.000,2100.000000,-490.000,-390.000,
+    again,1,lead,peak,-440.000,22.000,1100.000000,-490.000,-390.000,
+    high,1,lead,peak,-440.000,60.000,3000.000000,-490.000,-390.000,
+    """
+
+  offline(() => {
+    outcome = quantified(plan, [("report.csv", saved)])
+    expect outcome.exit_code == 1
+    expect outcome.stdout == results_header + """
+      lost,lead,not_quantified,,,,,4,1,no height for gone
+      blanks,lead,not_quantified,,,,,4,0,too few blank scans
+      same,lead,not_quantified,,,,,6,0,too few additions
+      nozero,lead,not_quantified,,,,,6,0,too few additions
+      level,lead,not_quantified,,,,,6,0,the heights don't rise
+      spike,lead,not_quantified,,,,,6,0,the heights don't fit a line
+
+      """
+  })
+}
+
+test "r² may be exactly 0.98, and the largest values are exact" {
+  plan = """
+    sample,dilution,added_ug_l,metal,site
+    b,1,blank,lead,fits
+    f0,1,0,lead,fits
+    f1,1,1,lead,fits
+    f2,1,2,lead,fits
+    b,1,blank,lead,misses
+    f0,1,0,lead,misses
+    m1,1,1,lead,misses
+    f2,1,2,lead,misses
+    b,1000,blank,lead,huge
+    h0,1000,0,lead,huge
+    h1,1000,500000,lead,huge
+    h2,1000,1000000,lead,huge
+    """
+
+  saved = """
+    b,1,lead,peak,-440.000,1.000,50.000000,-490.000,-390.000,
+    b,2,lead,peak,-440.000,2.000,100.000000,-490.000,-390.000,
+    b,3,lead,peak,-440.000,3.000,150.000000,-490.000,-390.000,
+    f0,1,lead,peak,-440.000,15.000,750.000000,-490.000,-390.000,
+    f0,2,lead,peak,-440.000,17.000,850.000000,-490.000,-390.000,
+    f1,1,lead,peak,-440.000,23.000,1150.000000,-490.000,-390.000,
+    f1,2,lead,peak,-440.000,23.000,1150.000000,-490.000,-390.000,
+    m1,1,lead,peak,-440.000,22.999,1149.950000,-490.000,-390.000,
+    m1,2,lead,peak,-440.000,23.001,1150.050000,-490.000,-390.000,
+    f2,1,lead,peak,-440.000,29.000,1450.000000,-490.000,-390.000,
+    f2,2,lead,peak,-440.000,31.000,1550.000000,-490.000,-390.000,
+    h0,1,lead,peak,-440.000,100000000.000,5000000000.000000,-490.000,-390.000,
+    h1,1,lead,peak,-440.000,150000000.000,7500000000.000000,-490.000,-390.000,
+    h2,1,lead,peak,-440.000,200000000.000,10000000000.000000,-490.000,-390.000,
+    """
+
+  offline(() => {
+    outcome = quantified(plan, [("report.csv", saved)])
+    expect outcome.exit_code == 1
+    expect outcome.stdout == results_header + """
+      fits,lead,found,2.000,0.429,0.286,0.9800,9,0,
+      misses,lead,not_quantified,,,,,9,0,the heights don't fit a line
+      huge,lead,found,999999.980,0.030,0.020,1.0000,6,0,
+
+      """
+  })
+}
+
 test "a plan with a sample twice for a site and metal is refused" {
   plan = """
     site,metal,sample,added_ug_l
