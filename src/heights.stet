@@ -35,9 +35,9 @@ data Cells is csv.Csv { sample: Text, scan: Text, metal: Text, finding: Finding,
 
 // Reads a saved report, without its rows for gaps, for no scan or for a metal that no plan can
 // name.
-pub fn parse(text: Str) -> List<Measurement> {
+pub fn parse(contents: [u8]) -> List<Measurement> {
   var measurements = List<Measurement>()
-  tables.each_row<Cells>(text, csv.column_names<Row>(), csv.RecordOptions {}, (cells, line) => {
+  tables.each_row<Cells>(contents, csv.column_names<Row>(), csv.RecordOptions {}, (cells, line) => {
     height: Height? = match cells.finding {
       :peak => parse_peak_height(cells.height_na) else fail BadLine {
         line,

@@ -190,13 +190,13 @@ fn pull(options: Options) {
 }
 
 fn read_plan(file: Path) -> Plan {
-  text = io.read_text(file) catch e { fail Failure.bad_setup("{e}") }
-  plans.parse(text) catch e { fail Failure.bad_setup("{file}: {e}") }
+  contents = io.read(file) catch e { fail Failure.bad_setup("{e}") }
+  plans.parse(contents) catch e { fail Failure.bad_setup("{file}: {e}") }
 }
 
 fn read_report(file: Path) -> List<Measurement> {
-  text = io.read_text(file) catch e { fail Failure.bad_setup("{e}") }
-  heights.parse(text) catch e { fail Failure.bad_setup("{file}: {e}") }
+  contents = io.read(file) catch e { fail Failure.bad_setup("{e}") }
+  heights.parse(contents) catch e { fail Failure.bad_setup("{file}: {e}") }
 }
 
 fn quantify(plan_file: Path, reports: [cli.File]) {

@@ -717,6 +717,15 @@ test "a plan or a report that's missing is refused, and so is a command that lac
   })
 }
 
+test "a plan that a spreadsheet saved in another encoding is refused, with the line" {
+  offline(() => {
+    write_file("plan.csv", concat([weir_plan, "\nM", [0xfc], "hle,lead,mill,0\n"]))
+    write_file("saved.csv", weir_report)
+    expect run_command("quantify plan.csv saved.csv")
+      == refused("plan.csv: the text isn't UTF-8, on line 3")
+  })
+}
+
 test "results that can't be written end the run with 3" {
   offline(() => {
     write_file("plan.csv", weir_plan)

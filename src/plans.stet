@@ -49,10 +49,10 @@ data Cells is csv.Csv {
 }
 
 // Reads CSV with the columns site, metal, sample, added_ug_l and perhaps dilution.
-pub fn parse(text: Str) -> Plan {
+pub fn parse(contents: [u8]) -> Plan {
   options = csv.RecordOptions { allow_missing: ["dilution"], trim_cells: true }
   var entries = List<Entry>()
-  tables.each_row<Cells>(text, csv.column_names<Cells>(), options, (cells, line) => {
+  tables.each_row<Cells>(contents, csv.column_names<Cells>(), options, (cells, line) => {
     role = parse_role(cells.added_ug_l) else fail BadLine {
       line,
       problem: "added_ug_l: must be blank, or from 0 to 1000000 with at most three decimals",
