@@ -1,10 +1,12 @@
 // Works out a concentration by standard addition. The arithmetic is exact, in whole numbers of any
 // size: the sums outgrow an i128, and a line that barely rises gives results that outgrow an Int.
 import big { Integer }
+import ./addition_rules as rules { Fraction }
 import ./plans { Amount }
 
 // A height in nA times its dilution. It has the places of both, so it's never rounded.
-pub type Signal = Decimal(6)
+pub type Diluted = Decimal(6)
+pub type Signal = Diluted where 0 <= it <= 200_000_000_000
 
 pub data Point { added: Amount, signal: Signal }
 
@@ -24,90 +26,252 @@ const min_blanks = 3
 const min_r2_percent = 98
 
 pub fn quantify(blanks: [Signal], points: [Point]) -> Outcome {
+  spec sums = rules.sums(points)
+  spec exact = rules.concentration(rules.mean(blanks), sums)
+  spec is_water_higher = rules.is_water_above(rules.mean(blanks), points)
+
+  // A concentration is only reported above its detection limit, from a rising line that fits.
+  claim if result is :found(amount, quality) {
+    amount.value() > quality.limit.value() >= 1 and rules.rises(sums) and rules.fits(sums)
+  }
+
+  // Metal is never reported in water that gave no peak, whatever the additions read.
+  claim if result is :found(_, _) {
+    any point in points { point.added == 0 and point.signal > 0 }
+  }
+
+  // Every outcome, and every number in it, is the one that README.md's rules give.
+  claim match result {
+    :not_quantified(obstacle) => rules.obstacle(blanks, points) == obstacle
+    :found(amount, quality) => rules.obstacle(blanks, points) is none
+      and rules.is_true_quality(quality, blanks, points)
+      and rules.rounds_to(exact, amount.value())
+      and is_water_higher
+    :below_limit(quality) => rules.obstacle(blanks, points) is none
+      and rules.is_true_quality(quality, blanks, points)
+      and not (rules.rounds_above(exact, quality.limit.value()) and is_water_higher)
+  }
+
   if blanks.size < min_blanks { return :not_quantified(:too_few_blanks) }
   if not has_enough_additions(points) { return :not_quantified(:too_few_additions) }
 
-  // The line's slope is xy / xx, and r² is xy² / (xx × yy).
-  xs = points.map(point => point.added.units)
-  ys = points.map(point => point.signal.units)
-  xx = covariation(xs, xs)
-  xy = covariation(xs, ys)
-  yy = covariation(ys, ys)
-  if xy.sign() <= 0 { return :not_quantified(:no_rise) }
-  if xy.mul(xy).mul_int(100).compare(xx.mul(yy).mul_int(min_r2_percent)) < 0 {
-    return :not_quantified(:poor_fit)
-  }
+  line = Line(points)
+  if line.covariation().sign() <= 0 { return :not_quantified(:no_rise) }
+  proof rules.spreads_are_positive(points)
+  if not line.fits() { return :not_quantified(:poor_fit) }
 
-  bs = blanks.map(blank => blank.units)
-  quality = Quality {
-    limit: detection_limit(bs, xy, xx),
-    blank: nearest(total(bs).mul(xx), xy.mul_int(bs.size)),
-    r2: nearest(xy.mul(xy).mul_int(10_000), xx.mul(yy)),
-  }
-
-  // The line passes through the means, so (its height at 0 − the blanks' mean) / slope is
-  // (the mean height − the blanks' mean) / slope − the mean addition.
-  concentration = nearest(
-    mean_excess(ys, bs).mul(xx).sub(total(xs).mul(xy).mul_int(bs.size)),
-    xy.mul_int(xs.size).mul_int(bs.size),
-  )
+  noise = Totals.of_signals(blanks)
+  quality = Quality { limit: line.limit(noise), blank: line.level(noise), r2: line.r2() }
+  amount = line.concentration(noise)
 
   // A bent line can pass above the blanks although the water itself doesn't.
-  water = points.filter(point => point.added == 0).map(point => point.signal.units)
-  if concentration.compare(quality.limit) > 0 and mean_excess(water, bs).sign() > 0 {
-    :found(concentration, quality)
+  if amount.compare(quality.limit) > 0 and is_water_above(points, noise) {
+    proof rules.higher_water_has_peak(blanks, points)
+    :found(amount, quality)
   } else {
     :below_limit(quality)
   }
 }
 
 fn has_enough_additions(points: [Point]) -> Bool {
+  claim result == rules.has_three_amounts(points)
+
   spiked = points.first_where(point => point.added != 0) else return false
   points.any(point => point.added == 0)
     and points.any(point => point.added != 0 and point.added != spiked.added)
 }
 
-// Three of the blanks' standard deviations over the slope, which is xy / xx.
-fn detection_limit(blanks: [Int], xy: Integer, xx: Integer) -> Integer {
+fn is_water_above(points: [Point], blanks: Totals) -> Bool {
+  claim if blanks.count > 0 { result == rules.is_water_above(blanks.mean(), points) }
+
+  water = Totals(points.filter(point => point.added == 0).map(point => point.signal.units))
+  water.excess_over(blanks).sign() > 0
+}
+
+data Totals { count: Size, sum: Integer, squares: Integer }
+
+fn Totals.new(values: [Int]) -> Totals {
+  claim result.count == values.size
+    and result.sum.value() == values.sum()
+    and result.squares.value() == values.sum(value => value * value)
+
+  var sum = Integer.from_int(0), squares = Integer.from_int(0)
+  for value in values {
+    sum = sum.add_int(value)
+    squares = squares.add(Integer.from_int(value).mul_int(value))
+  }
+
+  Totals { count: values.size, sum, squares }
+}
+
+fn Totals.of_signals(signals: [Signal]) -> Totals {
+  claim result.count == signals.size
+    and result.mean() == rules.mean(signals)
+    and result.variance() == rules.variance(signals)
+
+  Totals(signals.map(signal => signal.units))
+}
+
+// The sum of the squared distances from the mean, times the count so that it's whole.
+fn Totals.variation(self) -> Integer { @squares.mul_int(@count).sub(@sum.mul(@sum)) }
+
+// How far the mean is above another, times both counts so that it's whole.
+fn Totals.excess_over(self, other: Totals) -> Integer {
+  @sum.mul_int(other.count).sub(other.sum.mul_int(@count))
+}
+
+spec fn Totals.mean(self) -> Fraction { Fraction { top: @sum.value(), bottom: @count } }
+
+spec fn Totals.variance(self) -> Fraction {
+  Fraction {
+    top: @count * @squares.value() - @sum.value() * @sum.value(),
+    bottom: @count * (@count - 1),
+  }
+}
+
+// The least-squares line of y, the heights, against x, the additions.
+data Line { x: Totals, y: Totals, products: Integer } where x.count == y.count
+
+fn Line.new(points: [Point]) -> Line {
+  claim result.sums() == rules.sums(points)
+
+  var products = Integer.from_int(0)
+  for point in points {
+    products = products.add(Integer.from_int(point.added.units).mul_int(point.signal.units))
+  }
+
+  Line {
+    x: Totals(points.map(point => point.added.units)),
+    y: Totals(points.map(point => point.signal.units)),
+    products,
+  }
+}
+
+spec fn Line.sums(self) -> rules.Sums {
+  rules.Sums {
+    n: @x.count,
+    x: @x.sum.value(),
+    y: @y.sum.value(),
+    xx: @x.squares.value(),
+    xy: @products.value(),
+    yy: @y.squares.value(),
+  }
+}
+
+// The slope is this over x's variation.
+fn Line.covariation(self) -> Integer { @products.mul_int(@x.count).sub(@x.sum.mul(@y.sum)) }
+
+// Returns r² as a numerator and a denominator.
+fn Line.exact_r2(self) -> (Integer, Integer) {
+  claim Fraction { top: result.0.value(), bottom: result.1.value() } == rules.r_squared(@sums())
+
+  (@covariation().mul(@covariation()), @x.variation().mul(@y.variation()))
+}
+
+fn Line.fits(self) -> Bool {
+  claim if rules.r_squared(@sums()).bottom > 0 { result == rules.fits(@sums()) }
+
+  (explained, whole) = @exact_r2()
+  explained.mul_int(100).compare(whole.mul_int(min_r2_percent)) >= 0
+}
+
+fn Line.r2(self) -> Integer {
+  claim if rules.fits(@sums()) { rules.is_true_r2(result.value(), @sums()) }
+
+  (explained, whole) = @exact_r2()
+  nearest(explained.mul_int(10_000), whole)
+}
+
+fn Line.level(self, blanks: Totals) -> Integer {
+  claim if rules.rises(@sums()) and blanks.count > 0 and blanks.sum.value() >= 0 {
+    rules.is_true_level(result.value(), blanks.mean(), @sums())
+  }
+
+  nearest(blanks.sum.mul(@x.variation()), @covariation().mul_int(blanks.count))
+}
+
+// The line passes through the means, so this is (the mean height − the blanks' mean) / slope, less
+// the mean addition.
+fn Line.concentration(self, blanks: Totals) -> Integer {
+  claim if rules.rises(@sums()) and @x.count > 0 and blanks.count > 0 {
+    rules.rounds_to(rules.concentration(blanks.mean(), @sums()), result.value())
+  }
+
+  divisor = @covariation().mul_int(blanks.count)
+  top = @y.excess_over(blanks).mul(@x.variation()).sub(@x.sum.mul(divisor))
+  bottom = divisor.mul_int(@x.count)
+  amount = nearest(top, bottom)
+
+  spec factor = @x.count * rules.slope(@sums()).bottom
+  spec reduced = Fraction { top: top.value(), bottom: bottom.value() }
+  prove rules.concentration(blanks.mean(), @sums())
+    == Fraction { top: factor * reduced.top, bottom: factor * reduced.bottom }
+  proof rules.factor_cancels(reduced, factor, amount.value())
+  amount
+}
+
+fn Line.limit(self, blanks: Totals) -> Integer {
+  claim if rules.rises(@sums()) and blanks.count > 1 {
+    rules.is_true_limit(result.value(), blanks.variance(), @sums())
+  }
+
   limit = nearest_root(
-    covariation(blanks, blanks).mul(xx).mul(xx).mul_int(9),
-    xy.mul(xy).mul_int(blanks.size).mul_int(blanks.size - 1),
+    blanks.variation().mul(@x.variation()).mul(@x.variation()).mul_int(9),
+    @covariation().mul(@covariation()).mul_int(blanks.count).mul_int(blanks.count - 1),
   )
 
   if limit.is_zero() { Integer.from_int(1) } else { limit }
 }
 
-fn total(values: [Int]) -> Integer {
-  var sum = Integer.from_int(0)
-  for value in values { sum = sum.add_int(value) }
-  sum
-}
-
-// The covariance of a and b, times the square of their size so that it's whole.
-fn covariation(a: [Int], b: [Int]) -> Integer {
-  require a.size == b.size
-
-  var products = Integer.from_int(0)
-  for index, value in a {
-    products = products.add(Integer.from_int(value).mul_int(b[index]))
+// The whole number that's nearest to a fraction, with halves up.
+fn nearest(top: Integer, bottom: Integer) -> Integer {
+  claim if bottom.value() > 0 {
+    rules.rounds_to(Fraction { top: top.value(), bottom: bottom.value() }, result.value())
   }
 
-  products.mul_int(a.size).sub(total(a).mul(total(b)))
-}
-
-// How far a's mean is above b's, times both of their sizes so that it's whole.
-fn mean_excess(a: [Int], b: [Int]) -> Integer {
-  total(a).mul_int(b.size).sub(total(b).mul_int(a.size))
-}
-
-fn nearest(numerator: Integer, denominator: Integer) -> Integer {
-  numerator.div_rounded(denominator, :half_up) else panic("a line that rises gives no divisor of 0")
+  floor(top.mul_int(2).add(bottom), bottom.mul_int(2))
 }
 
 // The whole number that's nearest to a fraction's square root, with halves up.
-fn nearest_root(numerator: Integer, denominator: Integer) -> Integer {
-  // Rounding twice the root down keeps all that's needed to tell which side of a half it's on.
-  square = numerator.mul_int(4).div_rounded(denominator, :floor)
-    else panic("a line that rises gives no divisor of 0")
-  nearest(square.magnitude.sqrt().to_integer(), Integer.from_int(2))
+fn nearest_root(top: Integer, bottom: Integer) -> Integer {
+  claim if bottom.value() > 0 {
+    rules.root_rounds_to(Fraction { top: top.value(), bottom: bottom.value() }, result.value())
+  }
+
+  // Twice the root, rounded down, is enough to tell which side of a half the root is on.
+  square = floor(top.mul_int(4), bottom)
+  twice = floor_root(square)
+  root = nearest(twice, Integer.from_int(2))
+  proof rules.half_of_root(
+    Fraction { top: top.value(), bottom: bottom.value() },
+    square.value(),
+    twice.value(),
+    root.value(),
+  )
+  root
+}
+
+fn floor(top: Integer, bottom: Integer) -> Integer {
+  claim if bottom.value() > 0 {
+    result.value() * bottom.value() <= top.value() < (result.value() + 1) * bottom.value()
+  }
+
+  division = top.div_rem_floor(bottom) else panic("a line that rises gives no divisor of 0")
+  division.quotient
+}
+
+// The library's square root isn't proved, so its answer is checked.
+fn floor_root(square: Integer) -> Integer {
+  claim result.value() >= 0
+  claim result.value() * result.value()
+    <= square.value()
+    < (result.value() + 1) * (result.value() + 1)
+
+  root = square.magnitude.sqrt().to_integer()
+  next = root.add_int(1)
+  if root.mul(root).compare(square) > 0 or next.mul(next).compare(square) <= 0 {
+    panic("the square root is wrong")
+  }
+
+  root
 }

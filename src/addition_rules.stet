@@ -1,0 +1,127 @@
+// README.md's rules for a concentration, as claims state them. They're in whole units, and share no
+// code with additions.stet, so that one slip can't change both.
+import ./additions { Obstacle, Point, Quality, Signal }
+
+part addition_lemmas
+
+// Each rule below that uses one also says that its bottom is above 0.
+pub spec data Fraction { top: Int, bottom: Int }
+
+spec fn whole(n: Int) -> Fraction { Fraction { top: n, bottom: 1 } }
+
+spec fn minus(a: Fraction, b: Fraction) -> Fraction {
+  Fraction { top: a.top * b.bottom - b.top * a.bottom, bottom: a.bottom * b.bottom }
+}
+
+spec fn times(a: Fraction, b: Fraction) -> Fraction {
+  Fraction { top: a.top * b.top, bottom: a.bottom * b.bottom }
+}
+
+spec fn over(a: Fraction, b: Fraction) -> Fraction {
+  Fraction { top: a.top * b.bottom, bottom: a.bottom * b.top }
+}
+
+spec fn is_positive(a: Fraction) -> Bool { a.top > 0 and a.bottom > 0 }
+
+// Whether `a` is at least n − ½, and less than n + ½.
+pub spec fn rounds_to(a: Fraction, n: Int) -> Bool {
+  a.bottom > 0 and (2 * n - 1) * a.bottom <= 2 * a.top < (2 * n + 1) * a.bottom
+}
+
+// The same for a's square root, which needn't be a fraction itself.
+pub spec fn root_rounds_to(a: Fraction, n: Int) -> Bool {
+  n >= 0
+    and a.bottom > 0
+    and 4 * a.top < (2 * n + 1) * (2 * n + 1) * a.bottom
+    and (n == 0 or (2 * n - 1) * (2 * n - 1) * a.bottom <= 4 * a.top)
+}
+
+pub spec fn rounds_above(a: Fraction, n: Int) -> Bool {
+  a.bottom > 0 and 2 * a.top >= (2 * n + 1) * a.bottom
+}
+
+// The sums that least squares needs, where x is an addition and y a height.
+pub spec data Sums { n: Int, x: Int, y: Int, xx: Int, xy: Int, yy: Int }
+
+pub spec fn sums(points: [Point]) -> Sums {
+  Sums {
+    n: points.size,
+    x: points.sum(point => point.added.units),
+    y: points.sum(point => point.signal.units),
+    xx: points.sum(point => point.added.units * point.added.units),
+    xy: points.sum(point => point.added.units * point.signal.units),
+    yy: points.sum(point => point.signal.units * point.signal.units),
+  }
+}
+
+pub spec fn slope(s: Sums) -> Fraction {
+  Fraction { top: s.n * s.xy - s.x * s.y, bottom: s.n * s.xx - s.x * s.x }
+}
+
+spec fn height_at_zero(s: Sums) -> Fraction {
+  minus(Fraction { top: s.y, bottom: s.n }, times(slope(s), Fraction { top: s.x, bottom: s.n }))
+}
+
+pub spec fn r_squared(s: Sums) -> Fraction {
+  times(slope(s), Fraction { top: s.n * s.xy - s.x * s.y, bottom: s.n * s.yy - s.y * s.y })
+}
+
+pub spec fn rises(s: Sums) -> Bool { is_positive(slope(s)) }
+
+pub spec fn fits(s: Sums) -> Bool {
+  r_squared(s).bottom > 0 and 100 * r_squared(s).top >= 98 * r_squared(s).bottom
+}
+
+pub spec fn mean(blanks: [Signal]) -> Fraction {
+  Fraction { top: blanks.sum(blank => blank.units), bottom: blanks.size }
+}
+
+pub spec fn variance(blanks: [Signal]) -> Fraction {
+  total = blanks.sum(blank => blank.units)
+  squares = blanks.sum(blank => blank.units * blank.units)
+  Fraction { top: blanks.size * squares - total * total, bottom: blanks.size * (blanks.size - 1) }
+}
+
+pub spec fn concentration(blank_mean: Fraction, s: Sums) -> Fraction {
+  over(minus(height_at_zero(s), blank_mean), slope(s))
+}
+
+// Whether `limit` is 3 standard deviations over the slope, rounded, and at least 1.
+pub spec fn is_true_limit(limit: Int, blank_variance: Fraction, s: Sums) -> Bool {
+  square = over(times(whole(9), blank_variance), times(slope(s), slope(s)))
+  limit >= 1 and (root_rounds_to(square, limit) or (limit == 1 and root_rounds_to(square, 0)))
+}
+
+pub spec fn is_true_level(level: Int, blank_mean: Fraction, s: Sums) -> Bool {
+  rounds_to(over(blank_mean, slope(s)), level)
+}
+
+pub spec fn is_true_r2(r2: Int, s: Sums) -> Bool {
+  rounds_to(times(whole(10_000), r_squared(s)), r2)
+}
+
+pub spec fn is_true_quality(quality: Quality, blanks: [Signal], points: [Point]) -> Bool {
+  is_true_limit(quality.limit.value(), variance(blanks), sums(points))
+    and is_true_level(quality.blank.value(), mean(blanks), sums(points))
+    and is_true_r2(quality.r2.value(), sums(points))
+}
+
+pub spec fn is_water_above(blank_mean: Fraction, points: [Point]) -> Bool {
+  water = points.filter(point => point.added == 0)
+  water_mean = Fraction { top: water.sum(point => point.signal.units), bottom: water.size }
+  is_positive(minus(water_mean, blank_mean))
+}
+
+pub spec fn has_three_amounts(points: [Point]) -> Bool {
+  (any point in points { point.added == 0 }) and any a in points {
+    any b in points { 0 < a.added < b.added }
+  }
+}
+
+pub spec fn obstacle(blanks: [Signal], points: [Point]) -> Obstacle? {
+  if blanks.size < 3 { return :too_few_blanks }
+  if not has_three_amounts(points) { return :too_few_additions }
+  if not rises(sums(points)) { return :no_rise }
+  if not fits(sums(points)) { return :poor_fit }
+  none
+}
