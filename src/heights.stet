@@ -15,8 +15,18 @@ pub type Heights { by_sample: Map<(Text, Metal), Map<Text, Height?>> }
 
 // A scan that's repeated counts by the last row that measured it.
 pub fn Heights.new(measurements: [Measurement]) -> Heights {
+  // Every scan that has a row is there, and no other. Only a row that measured it gives its height.
+  claim every sample: Text, metal: Metal, scan: Text {
+    result.scans(sample, metal).get(scan) == latest(measurements, sample, metal, scan)
+  }
+
   var by_sample = Map<(Text, Metal), Map<Text, Height?>>()
-  for row in measurements {
+  for at, row in measurements {
+    invariant every sample: Text, metal: Metal, scan: Text {
+      Heights { by_sample }.scans(sample, metal).get(scan)
+        == latest(measurements[..at], sample, metal, scan)
+    }
+
     edit scans = by_sample.get_or_insert((row.sample, row.metal), Map())
     if row.height is not none or not scans.has(row.scan) { scans[row.scan] = row.height }
   }
@@ -26,8 +36,21 @@ pub fn Heights.new(measurements: [Measurement]) -> Heights {
 
 // Returns an item for each of the sample's scans, which is none for one that's left out.
 pub fn Heights.of_sample(self, sample: Str, metal: Metal) -> List<Height?> {
+  claim result == @scans(sample, metal).values()
+
   scans = @by_sample.get((sample, metal)) else return []
   scans.values()
+}
+
+pub spec fn Heights.scans(self, sample: Str, metal: Metal) -> Map<Text, Height?> {
+  @by_sample.get((sample, metal)) else Map()
+}
+
+// What the rows say of a scan, which is none if it has no row.
+spec fn latest(rows: [Measurement], sample: Str, metal: Metal, scan: Str) -> (Height?)? {
+  own = rows.filter(row => row.sample == sample and row.metal == metal and row.scan == scan)
+  if own.is_empty() { return none }
+  some(own.filter_map(row => row.height).last())
 }
 
 // The cells of a report's row that matter here.

@@ -15,6 +15,18 @@ pub type Role = blank | added(Amount)
 pub data Entry { line: Int, site: Text, metal: Metal, sample: Text, role: Role, dilution: Dilution }
 
 pub type Plan { pub readonly entries: List<Entry> }
+  // No sample is listed twice for a site and metal, which would count its scans twice.
+  claim @entries.size > 0 and has_no_repeats(@entries)
+
+spec fn has_no_repeats(entries: [Entry]) -> Bool {
+  every i in 0..entries.size {
+    every j in 0..i {
+      entries[i].site != entries[j].site
+        or entries[i].metal != entries[j].metal
+        or entries[i].sample != entries[j].sample
+    }
+  }
+}
 
 pub type Refusal = no_rows | repeated(Entry)
 
@@ -27,7 +39,10 @@ pub Refusal is Shown {
   }
 }
 
-pub fn Plan.new(take entries: List<Entry>) -> Plan {
+pub fn Plan.new(entries: [Entry]) -> Plan {
+  claim succeeds == (entries.size > 0 and has_no_repeats(entries))
+  claim if succeeds { result.entries == entries }
+
   if entries.is_empty() { fail Refusal.no_rows }
 
   var seen = Set<(Text, Metal, Text)>()
@@ -35,7 +50,7 @@ pub fn Plan.new(take entries: List<Entry>) -> Plan {
     if not seen.add((entry.site, entry.metal, entry.sample)) { fail Refusal.repeated(entry) }
   }
 
-  Plan { entries }
+  Plan { entries: copy entries }
 }
 
 type Name = Text where not it.is_empty(), "can't be empty"
