@@ -1,6 +1,6 @@
 // README.md's rules for a concentration, as claims state them. They're in whole units, and share no
 // code with additions.stet, so that one slip can't change both.
-import ./additions { Obstacle, Point, Quality, Signal }
+import ./additions { Obstacle, Outcome, Point, Quality, Signal }
 
 part addition_lemmas
 
@@ -36,7 +36,7 @@ pub spec fn root_rounds_to(a: Fraction, n: Int) -> Bool {
     and (n == 0 or (2 * n - 1) * (2 * n - 1) * a.bottom <= 4 * a.top)
 }
 
-pub spec fn rounds_above(a: Fraction, n: Int) -> Bool {
+spec fn rounds_above(a: Fraction, n: Int) -> Bool {
   a.bottom > 0 and 2 * a.top >= (2 * n + 1) * a.bottom
 }
 
@@ -100,7 +100,7 @@ pub spec fn is_true_r2(r2: Int, s: Sums) -> Bool {
   rounds_to(times(whole(10_000), r_squared(s)), r2)
 }
 
-pub spec fn is_true_quality(quality: Quality, blanks: [Signal], points: [Point]) -> Bool {
+spec fn is_true_quality(quality: Quality, blanks: [Signal], points: [Point]) -> Bool {
   is_true_limit(quality.limit.value(), variance(blanks), sums(points))
     and is_true_level(quality.blank.value(), mean(blanks), sums(points))
     and is_true_r2(quality.r2.value(), sums(points))
@@ -118,10 +118,26 @@ pub spec fn has_three_amounts(points: [Point]) -> Bool {
   }
 }
 
-pub spec fn obstacle(blanks: [Signal], points: [Point]) -> Obstacle? {
+spec fn obstacle(blanks: [Signal], points: [Point]) -> Obstacle? {
   if blanks.size < 3 { return :too_few_blanks }
   if not has_three_amounts(points) { return :too_few_additions }
   if not rises(sums(points)) { return :no_rise }
   if not fits(sums(points)) { return :poor_fit }
   none
+}
+
+pub spec fn is_true_outcome(outcome: Outcome, blanks: [Signal], points: [Point]) -> Bool {
+  exact = concentration(mean(blanks), sums(points))
+  is_water_higher = is_water_above(mean(blanks), points)
+  match outcome {
+    :not_quantified(given) => obstacle(blanks, points) == given
+    :found(amount, quality) => obstacle(blanks, points) is none
+      and is_true_quality(quality, blanks, points)
+      and rounds_to(exact, amount.value())
+      and amount.value() > quality.limit.value()
+      and is_water_higher
+    :below_limit(quality) => obstacle(blanks, points) is none
+      and is_true_quality(quality, blanks, points)
+      and not (rounds_above(exact, quality.limit.value()) and is_water_higher)
+  }
 }

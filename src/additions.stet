@@ -26,13 +26,11 @@ const min_blanks = 3
 const min_r2_percent = 98
 
 pub fn quantify(blanks: [Signal], points: [Point]) -> Outcome {
-  spec sums = rules.sums(points)
-  spec exact = rules.concentration(rules.mean(blanks), sums)
-  spec is_water_higher = rules.is_water_above(rules.mean(blanks), points)
-
   // A concentration is only reported above its detection limit, from a rising line that fits.
   claim if result is :found(amount, quality) {
-    amount.value() > quality.limit.value() >= 1 and rules.rises(sums) and rules.fits(sums)
+    amount.value() > quality.limit.value() >= 1
+      and rules.rises(rules.sums(points))
+      and rules.fits(rules.sums(points))
   }
 
   // Metal is never reported in water that gave no peak, whatever the additions read.
@@ -41,16 +39,7 @@ pub fn quantify(blanks: [Signal], points: [Point]) -> Outcome {
   }
 
   // Every outcome, and every number in it, is the one that README.md's rules give.
-  claim match result {
-    :not_quantified(obstacle) => rules.obstacle(blanks, points) == obstacle
-    :found(amount, quality) => rules.obstacle(blanks, points) is none
-      and rules.is_true_quality(quality, blanks, points)
-      and rules.rounds_to(exact, amount.value())
-      and is_water_higher
-    :below_limit(quality) => rules.obstacle(blanks, points) is none
-      and rules.is_true_quality(quality, blanks, points)
-      and not (rules.rounds_above(exact, quality.limit.value()) and is_water_higher)
-  }
+  claim rules.is_true_outcome(result, blanks, points)
 
   if blanks.size < min_blanks { return :not_quantified(:too_few_blanks) }
   if not has_enough_additions(points) { return :not_quantified(:too_few_additions) }

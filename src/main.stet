@@ -200,6 +200,21 @@ fn read_report(file: Path) -> List<Measurement> {
 }
 
 fn quantify(plan_file: Path, reports: [cli.File]) {
+  claim never uses network
+
+  // Nothing is printed unless every file was accepted.
+  claim before print(_) {
+    read_plan returned _ and read_report never failed and read_report.calls.size == reports.size
+  }
+
+  // It only succeeds if the rows were printed, and none of them is a shortfall.
+  claim if succeeds {
+    results.rows called and after results.rows(_, _) returned rows {
+      not rows.any(row => row.is_shortfall())
+        and any results.encode(encoded) returned text { encoded == rows and print(text) returned _ }
+    }
+  }
+
   plan = read_plan(plan_file)
   var measurements = List<Measurement>()
   for file in reports { measurements += read_report(file.path()) }
@@ -216,6 +231,7 @@ fn quantify(plan_file: Path, reports: [cli.File]) {
 
 fn run(options: Options) {
   claim if succeeds and options.command is none { pull(options) returned _ }
+  claim if succeeds and options.command is not none { quantify returned _ }
 
   match options.command {
     none => pull(options)
