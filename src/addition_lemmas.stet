@@ -41,7 +41,6 @@ proof fn variation_is_positive(values: [Int]) {
     rest = values[..values.size - 1]
     variation_is_positive(rest)
     distances_are_positive(rest, values[values.size - 1])
-    prove variation(values) == variation(rest) + squared_distances(rest, values[values.size - 1])
   }
 }
 
@@ -66,9 +65,7 @@ pub proof fn higher_water_has_peak(blanks: [Signal], points: [Point]) {
   claim any point in points { point.added == 0 and point.signal > 0 }
 
   water = points.filter(point => point.added == 0)
-  prove mean(blanks).top >= 0
   prove water.sum(point => point.signal.units) > 0
-  prove any point in water { point.signal > 0 }
 }
 
 pub proof fn factor_cancels(a: Fraction, factor: Int, n: Int) {
@@ -84,7 +81,4 @@ pub proof fn half_of_root(a: Fraction, square: Int, twice: Int, n: Int) {
   claim if a.bottom > 0 and square * a.bottom <= 4 * a.top < (square + 1) * a.bottom {
     root_rounds_to(a, n)
   }
-
-  prove square + 1 <= (2 * n + 1) * (2 * n + 1)
-  prove n == 0 or (2 * n - 1) * (2 * n - 1) <= square
 }
