@@ -1,7 +1,9 @@
 # Notes
 
 ## Open questions
-None.
+- **Should the limit follow the water's dilution?** It only follows the blanks' own, as the ticket
+  says. So water that's diluted tenfold, beside blanks with no dilution, gets a limit that's ten
+  times too low, and has a tenth of the blank taken off. README.md tells the chemist what to write.
 
 ## Rules that must always hold
 1. A reported peak never spans a gap in the fetched data.
