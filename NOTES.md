@@ -1,9 +1,10 @@
 # Notes
 
 ## Open questions
-- **Should the limit follow the water's dilution?** It only follows the blanks' own, as the ticket
-  says. So water that's diluted tenfold, beside blanks with no dilution, gets a limit that's ten
-  times too low, and has a tenth of the blank taken off. README.md tells the chemist what to write.
+- **Can a reading beside a lost one be a spike?** The ticket doesn't say. Here it never is, like a
+  scan's first and last, since it can't be compared with both neighbors. So if a gap lies just
+  outside a window, a spike at that end of the window stays, and tilts the baseline. The gap is
+  still reported, and the exit code is 1.
 
 ## Rules that must always hold
 1. A reported peak never spans a gap in the fetched data.
@@ -18,16 +19,21 @@
    other answer whose headers can't be read asks for no wait, even a 429 whose headers are cut off
    or ambiguous. README.md says which those are.
 7. No `peak` or `no_peak` is reported for a window that dips too far, by README.md's rule, and no
-   other window is refused for its dip.
+   other window is refused for its dip. With `--spike-limit`, that goes by the new readings.
 8. A concentration is only reported above its detection limit, from a rising line that fits.
 9. No scan counts twice in a result. One that wasn't measured never counts as a height, and is
    counted as left out.
 10. Every site and metal in a plan gets exactly one row.
+11. Without `--spike-limit`, every reading is measured as it was fetched, and no `peak` or `no_peak`
+    row has a reason.
+12. With it, only spikes are replaced, and a `peak` or `no_peak` row always says how many were in
+    its window. An empty reason means none.
 
 ## Other rules
 - The server's protocol is the one in README.md.
 - A pulled report has no detection limit, so a blank's noise is a small peak there. Only `quantify`
   applies one.
+- The detection limit follows only the blanks' own dilution, and never the water's.
 - A window includes both its ends, so two that share an end overlap: -800..-550 beside -550..-300 is
   refused.
 - A gap anywhere in a window leaves its metal unmeasured in that scan, since it may hide a taller
@@ -42,7 +48,9 @@
 - If two readings are equally high above the baseline, the lower potential is the peak's top.
 - A baseline that's halfway between two multiples of 0.001 nA is rounded toward the window's last
   reading.
-- `--dip-limit` goes by its value, as a window's ends do, so 0.5000 and 5e-1 both mean 0.5.
+- `--dip-limit` and `--spike-limit` go by their values, as a window's ends do, so 0.5000 and 5e-1
+  both mean 0.5.
+- A `not_measured` row gives only its own reason, even if its window held spikes.
 - Only a window's tallest peak is reported. Another that's parted from it by a return to the
   baseline adds nothing to its area.
 - A gap outside every window is still reported, and still makes the exit code 1.
