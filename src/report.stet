@@ -3,6 +3,7 @@ import csv
 import ./peak_rules
 import ./peaks { DipLimit, Obstacle, Peak }
 import ./scans { Loss, Scan, ScanId, position }
+import ./spikes { SpikeLimit }
 import ./units { Area, Nanoamps, Potential }
 import ./windows { Metal, Window, Windows }
 
@@ -37,6 +38,7 @@ pub fn scan_rows(
   scan: Scan,
   windows: Windows,
   dip_limit: DipLimit,
+  spike_limit: SpikeLimit? = none,
 ) -> List<Row> {
   claim every row in result { row.sample == sample and row.scan == scan_id }
 
@@ -44,7 +46,18 @@ pub fn scan_rows(
   spec gap_count = result.size - windows.all.size
   claim gap_count >= 0
   claim every index, window in windows.all {
-    is_true_metal_row(result[gap_count + index], scan, window, dip_limit)
+    row = result[gap_count + index]
+    if spike_limit is some(limit) {
+      is_true_metal_row(row, spikes.replaced(scan, limit), window, dip_limit)
+        and tells_of_spikes(row, spikes.true_count(scan, window, limit))
+    } else {
+      is_true_metal_row(row, scan, window, dip_limit) and tells_of_spikes(row, 0)
+    }
+  }
+
+  // Replacing spikes never lets a peak span a gap in what was fetched.
+  claim every row in result {
+    if row.finding == :peak { not peak_rules.has_gap(scan, row.from_mv, row.to_mv) }
   }
 
   claim every index in 0..gap_count { is_true_gap_row(result[index], scan) }
@@ -85,7 +98,15 @@ pub fn scan_rows(
       and position(scan.sweep, gap.last) == gap_rows[index].to_mv.units
   }
 
-  gap_rows + windows.all.map(window => metal_row(sample, scan_id, scan, window, dip_limit))
+  limit = spike_limit else return gap_rows
+    + windows.all.map(window => metal_row(sample, scan_id, scan, window, dip_limit))
+
+  cleaned = spikes.replaced(scan, limit)
+  gap_rows + windows.all.map(window => {
+    row = metal_row(sample, scan_id, cleaned, window, dip_limit)
+    if row.is_shortfall() { return row }
+    Row { ..row, reason: explain_spikes(spikes.count_in(scan, window, limit)) }
+  })
 }
 
 fn metal_row(sample: Str, scan_id: ScanId, scan: Scan, window: Window, dip_limit: DipLimit) -> Row {
@@ -160,6 +181,12 @@ fn explain_obstacle(obstacle: Obstacle, scan: Scan) -> Text {
   }
 }
 
+fn explain_spikes(count: Size) -> Text? {
+  claim (result is none) == (count == 0)
+
+  if count == 0 { none } else { "spikes replaced: {count}" }
+}
+
 fn explain_loss(loss: Loss) -> Text {
   match loss {
     :missing => "missing on the server"
@@ -214,6 +241,12 @@ spec fn is_bare_row_for(row: Row, window: Window) -> Bool {
     and row.from_mv == window.low
     and row.to_mv == window.high
     and has_no_measurement(row)
+}
+
+spec fn tells_of_spikes(row: Row, count: Int) -> Bool {
+  if row.finding is :peak | :no_peak {
+    Size.of(count) is some(size) and row.reason == explain_spikes(size)
+  }
 }
 
 spec fn is_true_metal_row(row: Row, scan: Scan, window: Window, dip_limit: DipLimit) -> Bool {

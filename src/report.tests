@@ -109,3 +109,36 @@ test "a dip is given as the reason, and costs only its own metal" {
 
     """
 }
+
+test "each measured row counts its own window's spikes, and the other rows keep their reasons" {
+  currents: List<Int?> = [0, 40, 0, 0, 2, 0, 0, 40, 0, none, 0, 40, 0, 0, -40, 0, 0, 3, 0]
+  spiky = Scan {
+    sweep: Sweep { start: 0, step: 10, points: currents.size },
+    readings: currents.map(current => {
+      if current is some(value) { Reading.fetched(Nanoamps(value)) } else { Reading.lost(:missing) }
+    }),
+  }
+
+  chosen = windows_of("zinc,0,50\ncadmium,60,90\nlead,100,140\ncopper,150,180")
+  expect encode(scan_rows("weir", "1", spiky, chosen, 3, spike_limit: 5)) == """
+    weir,1,,gap,,,,90.000,90.000,missing on the server
+    weir,1,zinc,peak,40.000,2.000,20.000000,30.000,50.000,spikes replaced: 1
+    weir,1,cadmium,not_measured,,,,60.000,90.000,the window has a gap
+    weir,1,lead,no_peak,,,,100.000,140.000,spikes replaced: 2
+    weir,1,copper,peak,170.000,3.000,30.000000,160.000,180.000,
+
+    """
+}
+
+test "a window that the scan doesn't cover is still refused, whatever the spike limit" {
+  chosen = windows_of("zinc,-60,-25\ncopper,40,90")
+  expect scan_rows("weir", "1", scan, chosen, 3, spike_limit: 0)
+    == scan_rows("weir", "1", scan, chosen, 3)
+}
+
+test "the highest spike limit changes no row" (readings: [Reading; 9], dip_limit: DipLimit) {
+  any_scan = Scan { sweep: scan.sweep, readings: copy readings }
+  chosen = windows_of("zinc,-50,-20\nlead,-10,30")
+  expect scan_rows("weir", "1", any_scan, chosen, dip_limit, spike_limit: 200_000_000)
+    == scan_rows("weir", "1", any_scan, chosen, dip_limit)
+}
