@@ -1,4 +1,5 @@
-// peak-puller [--interval TIME] [--attempts N] [--dip-limit NA] WINDOWS SAMPLE...
+// peak-puller [--interval TIME] [--attempts N] [--dip-limit NA] [--spike-limit NA]
+//   WINDOWS SAMPLE...
 // peak-puller quantify PLAN REPORT...
 //
 // Pulls every scan of each sample from the server at INSTRUMENT_URL, and prints its metal peaks. Or
@@ -14,6 +15,7 @@ import ./peaks { DipLimit }
 import ./plans { Plan }
 import ./report { Row }
 import ./results
+import ./spikes { SpikeLimit }
 import ./windows { Windows }
 
 // No request can go round the pacing.
@@ -27,6 +29,7 @@ data Options {
   interval: pace.Interval = 250ms,    // the least time between two requests
   attempts: instrument.Attempts = 5,  // how many times to ask for a chunk or a list of scans
   dip_limit: DipLimit = 3,            // how many nA of noise to allow below a baseline
+  spike_limit: SpikeLimit?,           // replace a reading over NA above or below both neighbors
   command: Command?,
 }
   where command is not none or (windows is not none and samples.size > 0),
@@ -40,7 +43,11 @@ type Sample = Text where not it.is_empty(), "can't be empty"
 type Reports = List<cli.File> where it.size > 0
 
 Options is cli.Cli {
-  windows as "WINDOWS", samples as "SAMPLE", dip_limit as "--dip-limit NA", command as "COMMAND"
+  windows as "WINDOWS",
+  samples as "SAMPLE",
+  dip_limit as "--dip-limit NA",
+  spike_limit as "--spike-limit NA",
+  command as "COMMAND"
 }
 
 // The ways that a run can fail. Each one holds the message for the user.
@@ -60,19 +67,27 @@ fn connect(options: Options) -> Instrument {
 }
 
 // Returns how many of the batch's rows are shortfalls.
-fn pull_batch(server: Instrument, samples: [Sample], chosen: Windows, dip_limit: DipLimit) -> Int {
+fn pull_batch(
+  server: Instrument,
+  samples: [Sample],
+  chosen: Windows,
+  dip_limit: DipLimit,
+  spike_limit: SpikeLimit?,
+) -> Int {
   claim if succeeds {
-    every sample in samples { pull_sample(_, sample, chosen, dip_limit) returned _ }
+    every sample in samples {
+      pull_sample(_, sample, chosen, dip_limit, spike_limit) returned _
+    }
   }
 
-  claim before pull_sample(_, _, _, used_limit) { used_limit == dip_limit }
+  claim before pull_sample(_, _, _, dip, spike) { dip == dip_limit and spike == spike_limit }
   claim if succeeds { result >= 0 and (result == 0) == is_complete() }
 
   var shortfalls = 0
   for sample in samples {
     invariant shortfalls >= 0 and (shortfalls == 0) == is_complete()
 
-    shortfalls += pull_sample(server, sample, chosen, dip_limit)
+    shortfalls += pull_sample(server, sample, chosen, dip_limit, spike_limit)
   }
 
   shortfalls
@@ -80,7 +95,13 @@ fn pull_batch(server: Instrument, samples: [Sample], chosen: Windows, dip_limit:
 
 // Prints each scan's rows as soon as it's pulled, so that a run that's stopped keeps its results.
 // Returns how many of the rows are shortfalls.
-fn pull_sample(server: Instrument, sample: Str, chosen: Windows, dip_limit: DipLimit) -> Int {
+fn pull_sample(
+  server: Instrument,
+  sample: Str,
+  chosen: Windows,
+  dip_limit: DipLimit,
+  spike_limit: SpikeLimit?,
+) -> Int {
   // Every scan that's listed is pulled, and a sample with none to pull is still reported.
   claim if succeeds {
     Instrument.list_scans(_, sample) called
@@ -100,19 +121,19 @@ fn pull_sample(server: Instrument, sample: Str, chosen: Windows, dip_limit: DipL
   // Every scan that's pulled gets its rows, and all rows are printed.
   claim if succeeds {
     after Instrument.pull(_, _, offer) returned scan {
-      report.scan_rows(sample, offer.id, scan, chosen, dip_limit) called
+      report.scan_rows(sample, offer.id, scan, chosen, dip_limit, spike_limit) called
     }
   }
 
   claim if succeeds {
-    (after report.scan_rows(_, _, _, _, _) returned rows { print_rows(rows) returned _ })
+    (after report.scan_rows(_, _, _, _, _, _) returned rows { print_rows(rows) returned _ })
       and after report.unscanned_rows(_, _, _) returned rows { print_rows(rows) returned _ }
   }
 
   // No other rows are printed.
   claim before print_rows(rows) {
-    (any report.scan_rows(_, _, _, _, used_limit) returned made {
-      made == rows and used_limit == dip_limit
+    (any report.scan_rows(_, _, _, _, dip, spike) returned made {
+      made == rows and dip == dip_limit and spike == spike_limit
     }) or any report.unscanned_rows(_, _, _) returned made { made == rows }
   }
 
@@ -137,7 +158,9 @@ fn pull_sample(server: Instrument, sample: Str, chosen: Windows, dip_limit: DipL
     }
 
     scan = server.pull(sample, offer)
-    shortfalls += print_rows(report.scan_rows(sample, offer.id, scan, chosen, dip_limit))
+    shortfalls += print_rows(
+      report.scan_rows(sample, offer.id, scan, chosen, dip_limit, spike_limit)
+    )
   }
 
   shortfalls
@@ -168,9 +191,11 @@ fn print(text: Str) {
 
 fn pull(options: Options) {
   // A run only succeeds if the whole batch was reported, and nothing was missing.
-  claim if succeeds { pull_batch(_, options.samples, _, _) returned 0 }
-  claim before pull_batch(_, samples, _, dip_limit) {
-    samples == options.samples and dip_limit == options.dip_limit
+  claim if succeeds { pull_batch(_, options.samples, _, _, _) returned 0 }
+  claim before pull_batch(_, samples, _, dip_limit, spike_limit) {
+    samples == options.samples
+      and dip_limit == options.dip_limit
+      and spike_limit == options.spike_limit
   }
 
   windows_file = options.windows else panic("a command line with no command has a windows file")
@@ -179,7 +204,7 @@ fn pull(options: Options) {
 
   print(report.header())
   shortfalls = with pace.Turns = pace.turns(options.interval) {
-    pull_batch(server, options.samples, chosen, options.dip_limit)
+    pull_batch(server, options.samples, chosen, options.dip_limit, options.spike_limit)
   }
 
   if shortfalls > 0 {

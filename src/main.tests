@@ -10,13 +10,16 @@ with scenarios
 // Every scan runs from -1200 to -50 mV in four chunks, and each chunk has one metal's peak.
 // The sample "weir" has two whole scans, "outfall" lacks its third chunk, and "empty" has no scans.
 // Two of the scans of "rerun" have the same id. The sample "s" is different: its one scan has
-// the seven `currents`, from -500 to -440 mV. The list for "a" is a 503 with `busy_headers`.
+// the `currents`, from `start_mv` in steps of 10 mV, in chunks of `chunk_points`. The list for "a"
+// is a 503 with `busy_headers`.
 shared type FakeInstrument {
   min_spacing: Duration = 0s,
   last_served: Moment = Moment.epoch(),
   requests: Int = 0,
   throttled: Int = 0,
-  currents: Text = "",
+  currents: List<Text> = [],
+  start_mv: Int = -500,
+  chunk_points: Int = 7,
   busy_headers: List<(Text, Text)> = [],
   last_wait: Duration = 0s,
 }
@@ -38,10 +41,8 @@ FakeInstrument is Peers {
       ["GET", "scans"] if sample == "empty" => listing([])
       ["GET", "scans"] if sample == "rerun" => listing(["1", "2", "1"])
       ["GET", "scans"] if sample == "a" => FakeResponse { status: 503, headers: @busy_headers }
-      ["GET", "scans"] if sample == "s" => FakeResponse { body: short_listing }
-      ["GET", "chunk"] if sample == "s" => FakeResponse {
-        body: "\{\"start_mv\": -500, \"currents_na\": [{@currents}]\}",
-      }
+      ["GET", "scans"] if sample == "s" => @short_listing()
+      ["GET", "chunk"] if sample == "s" => @short_chunk(number(request, "index"))
       ["GET", "chunk"] => chunk(sample, number(request, "scan"), number(request, "index"))
       else => FakeResponse { status: 404 }
     }
@@ -60,7 +61,17 @@ fn listing(ids: [Str]) -> FakeResponse {
   FakeResponse { body: "\{\"scans\": [{offers.join(", ")}]\}" }
 }
 
-const short_listing = `{"scans": [{"id": "1", "chunk_points": 7, "sweep": {"start_mv": -500, "step_mv": 10, "points": 7}}]}`
+fn FakeInstrument.short_listing(self) -> FakeResponse {
+  sweep = "\{\"start_mv\": {@start_mv}, \"step_mv\": 10, \"points\": {@currents.size}\}"
+  offer = "\{\"id\": \"1\", \"chunk_points\": {@chunk_points}, \"sweep\": {sweep}\}"
+  FakeResponse { body: "\{\"scans\": [{offer}]\}" }
+}
+
+fn FakeInstrument.short_chunk(self, index: Int) -> FakeResponse {
+  first = index * @chunk_points
+  currents = @currents[first..].first_items(@chunk_points).join(", ")
+  FakeResponse { body: "\{\"start_mv\": {@start_mv + 10 * first}, \"currents_na\": [{currents}]\}" }
+}
 
 fn chunk(sample: Str, scan: Int, index: Int) -> FakeResponse {
   if sample == "outfall" and index == 2 { return FakeResponse { status: 404 } }
@@ -138,9 +149,9 @@ test "a gap outside every window still makes the run incomplete, but a blank doe
 }
 
 // Returns the exit code and the last row of a run that looks for lead in these currents.
-fn lead_in(currents: Str, options: Str = "") -> (Int, Text) {
-  Peers.currents = currents
-  write_file("w.csv", "metal,from_mv,to_mv\nlead,-500,-440\n")
+fn lead_in(currents: Str, options: Str = "", to_mv: Int = -440) -> (Int, Text) {
+  Peers.currents = currents.split(',').map(current => copy current.trim())
+  write_file("w.csv", "metal,from_mv,to_mv\nlead,-500,{to_mv}\n")
   outcome = run_command("{options} w.csv s")
   (outcome.exit_code, outcome.stdout.lines().last() else panic("there's a header"))
 }
@@ -194,6 +205,89 @@ test "a dip limit of 0 is accepted, but windows that share an end still aren't" 
     write_file("w.csv", "metal,from_mv,to_mv\nlead,-500,-440\ncadmium,-800,-500\n")
     outcome = run_command("--dip-limit 0 w.csv s")
     expect outcome.exit_code == 2 and outcome.stdout == "" and outcome.stderr.contains("overlap")
+  })
+}
+
+test "a spike doesn't pass for the peak, however the scan is split into chunks" {
+  with_tool(() => {
+    Peers.chunk_points = each(11, 8, 1)
+    currents = "0, 10, 18, 20, 18, 10, 0, 0, 90, 0, 0"
+    expect lead_in(currents, "--spike-limit 5", to_mv: -400)
+      == (0, "s,1,lead,peak,-470.000,20.000,760.000000,-500.000,-440.000,spikes replaced: 1")
+    expect lead_in(currents, to_mv: -400)
+      == (0, "s,1,lead,peak,-420.000,90.000,900.000000,-430.000,-410.000,")
+  })
+}
+
+test "a reading may stand out by the spike limit, but not by more" {
+  with_tool(() => {
+    options = "--spike-limit {each("5", "5.0000", "5e0")}"
+    expect lead_in("0, 0, 0, 5, 0, 0, 0", options)
+      == (0, "s,1,lead,peak,-470.000,5.000,50.000000,-480.000,-460.000,")
+    expect lead_in("0, 0, 0, 5.001, 0, 0, 0", options)
+      == (0, "s,1,lead,no_peak,,,,-500.000,-440.000,spikes replaced: 1")
+  })
+}
+
+test "a spike downward isn't a dip, once it's replaced" {
+  with_tool(() => {
+    currents = "0, 8, 10, 12, 10, 8, 0, -40, 0, 0, 0"
+    expect lead_in(currents, "--spike-limit 5", to_mv: -400)
+      == (0, "s,1,lead,peak,-470.000,12.000,480.000000,-500.000,-440.000,spikes replaced: 1")
+    expect lead_in(currents, to_mv: -400)
+      == (
+        1,
+        "s,1,lead,not_measured,,,,-500.000,-400.000,the readings dip 40.000 nA below the baseline",
+      )
+  })
+}
+
+test "a spike at a window's end is judged by its neighbor outside, unless that was lost" {
+  with_tool(() => {
+    Peers.start_mv = -510
+    expect lead_in("0, 40, 0, 8, 10, 8, 0, 0, 0", "--spike-limit 5")
+      == (0, "s,1,lead,peak,-470.000,10.000,340.000000,-500.000,-450.000,spikes replaced: 2")
+    expect lead_in("null, 40, 0, 0, 0, 0, 0, 0, 0", "--spike-limit 5")
+      == refusal("the readings dip 33.333 nA below the baseline")
+  })
+}
+
+test "a spike that's two readings wide survives" {
+  with_tool(() => {
+    expect lead_in("0, 0, 40, 40, 0, 0, 0", "--spike-limit 5")
+      == (0, "s,1,lead,peak,-480.000,40.000,800.000000,-490.000,-460.000,")
+  })
+}
+
+test "a spike limit of 0 clips a real peak's top, and the highest leaves it" {
+  with_tool(() => {
+    currents = "0, 10, 18, 20, 18, 10, 0"
+    expect lead_in(currents, "--spike-limit 0")
+      == (0, "s,1,lead,peak,-480.000,18.000,740.000000,-500.000,-440.000,spikes replaced: 1")
+    expect lead_in(currents, "--spike-limit 200000000") == lead_in(currents)
+  })
+}
+
+test "a spike limit that's out of range, too fine or not a number is refused before any request" {
+  with_tool(() => {
+    limit = each("-0.001", "0.0005", "200000000.001", "99999999999999999999", "3nA", "NaN", "''")
+    outcome = run_command("--spike-limit {limit} w.csv s")
+    expect outcome.exit_code == 2 and outcome.stdout == ""
+    expect outcome.stderr.contains("spike-limit") and Peers.requests == 0
+  })
+}
+
+test "a spike limit of 0 is accepted, but windows that share an end still aren't" {
+  with_tool(() => {
+    write_file("w.csv", "metal,from_mv,to_mv\nlead,-500,-440\ncadmium,-800,-500\n")
+    outcome = run_command("--spike-limit 0 w.csv s")
+    expect outcome.exit_code == 2 and outcome.stdout == "" and outcome.stderr.contains("overlap")
+  })
+}
+
+test "the help lists the spike limit" {
+  offline(() => {
+    expect run_command("--help").stdout.contains("--spike-limit NA")
   })
 }
 
