@@ -433,10 +433,10 @@ test "two chemists who share the throttle both get honest reports" {
 fn offline(scene: fn()) { scenarios.run(main, autostart: false, scene) }
 
 // Each report is a file's name, and its rows after the header.
-fn quantified(plan: Str, reports: [(Str, Str)]) -> CommandResult {
+fn quantified(plan: Str, reports: [(Str, Str)], options: Str = "") -> CommandResult {
   write_file("plan.csv", "{plan}\n")
   for (name, rows) in reports { write_file(name, "{report_header}{rows}\n") }
-  run_command("quantify plan.csv {reports.map(saved => saved.0).join(" ")}")
+  run_command("{options} quantify plan.csv {reports.map(saved => saved.0).join(" ")}")
 }
 
 fn refused(message: Str) -> CommandResult {
@@ -725,6 +725,67 @@ test "r² may be exactly 0.98, and the largest values are exact" {
       fits,lead,found,2.000,0.429,0.286,0.9800,9,0,
       misses,lead,not_quantified,,,,,9,0,the heights don't fit a line
       huge,lead,found,999999.980,0.030,0.020,1.0000,6,0,
+
+      """
+  })
+}
+
+test "a row with spikes replaced counts like any other, whatever the spike limit" {
+  plan = """
+    site,metal,sample,added_ug_l
+    weir,lead,b,blank
+    weir,lead,w0,0
+    weir,lead,w1,1
+    weir,lead,w2,2
+    """
+
+  saved = """
+    b,1,lead,peak,-440.000,1.000,50.000000,-490.000,-390.000,
+    b,2,lead,no_peak,,,,-555.000,-320.000,spikes replaced: 1
+    b,3,lead,peak,-440.000,2.000,100.000000,-490.000,-390.000,
+    w0,1,lead,peak,-440.000,21.000,1050.000000,-490.000,-390.000,spikes replaced: 2
+    w1,1,lead,peak,-440.000,31.000,1550.000000,-490.000,-390.000,
+    w2,1,lead,peak,-440.000,41.000,2050.000000,-490.000,-390.000,
+    """
+
+  offline(() => {
+    outcome = quantified(plan, [("report.csv", saved)], each("--spike-limit 0", ""))
+    expect outcome.exit_code == 0
+    expect outcome.stdout == results_header + """
+      weir,lead,found,2.000,0.300,0.100,1.0000,6,0,
+
+      """
+  })
+}
+
+test "the detection limit follows only the blanks' own dilution" {
+  plan = """
+    site,metal,sample,added_ug_l,dilution
+    weir,lead,b,blank,1
+    weir,lead,w0,0,10
+    weir,lead,w1,10,10
+    weir,lead,w2,20,10
+    mill,lead,b,blank,10
+    mill,lead,w0,0,10
+    mill,lead,w1,10,10
+    mill,lead,w2,20,10
+    """
+
+  saved = """
+    b,1,lead,peak,-440.000,1.000,50.000000,-490.000,-390.000,
+    b,2,lead,peak,-440.000,2.000,100.000000,-490.000,-390.000,
+    b,3,lead,peak,-440.000,3.000,150.000000,-490.000,-390.000,
+    w0,1,lead,peak,-440.000,22.000,1100.000000,-490.000,-390.000,
+    w1,1,lead,peak,-440.000,32.000,1600.000000,-490.000,-390.000,
+    w2,1,lead,peak,-440.000,42.000,2100.000000,-490.000,-390.000,
+    """
+
+  offline(() => {
+    outcome = quantified(plan, [("report.csv", saved)])
+    expect outcome.exit_code == 0
+    expect outcome.stdout == results_header + """
+      weir,lead,found,21.800,0.300,0.200,1.0000,6,0,
+      mill,lead,found,20.000,3.000,2.000,1.0000,6,0,
 
       """
   })
