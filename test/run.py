@@ -41,6 +41,12 @@ def largest_chunk(index):
     return {"start_mv": -10_000 + 1000 * index, "currents_na": currents}
 
 
+# The lowest current and the highest by turns, so that all but the sweep's ends are spikes.
+def spiky_chunk(index):
+    currents = [-100_000_000] if index == 20 else [-100_000_000, 100_000_000] * 500_000
+    return {"start_mv": -10_000 + 1000 * index, "currents_na": currents}
+
+
 class Instrument(http.server.BaseHTTPRequestHandler):
     requests = []
 
@@ -51,11 +57,13 @@ class Instrument(http.server.BaseHTTPRequestHandler):
         if len(self.requests) == 3:
             self.reply(429, {}, [("Retry-After", "2")])
         elif url.path == "/scans":
-            self.reply(200, {"scans": [LARGEST if query["sample"] == "largest" else RIVER]})
+            self.reply(200, {"scans": [LARGEST if query["sample"] in ("largest", "spiky") else RIVER]})
         elif query["sample"] == "busy" and query["index"] == "0":
             self.reply(502, {}, [("Retry-After", "1")])
         elif query["sample"] == "largest":
             self.reply(200, largest_chunk(int(query["index"])))
+        elif query["sample"] == "spiky":
+            self.reply(200, spiky_chunk(int(query["index"])))
         elif query["sample"] == "outfall" and query["index"] == "8":
             self.reply(404, {})
         else:
@@ -130,6 +138,18 @@ def test_largest_scan():
     assert (row["height_na"], row["area_na_mv"]) == ("200000000.000", "3999999800000.000000"), row
 
 
+def test_spike_limit_leaves_smooth_peaks():
+    assert pull(WINDOWS, "--spike-limit", "5", "weir", "outfall") == pull(WINDOWS, "weir", "outfall")
+
+
+# Each spike takes its neighbors' current, so the first high reading moves up by a step.
+def test_most_spikes():
+    code, [row] = pull("lead,-10000,10000\n", "--spike-limit", "199999999.999", "spiky")
+    assert code == 0
+    assert (row["potential_mv"], row["height_na"]) == ("-9999.998", "200000000.000"), row
+    assert row["reason"] == "spikes replaced: 19999999", row
+
+
 # Python's server closes without TLS's close_notify, which a simulated peer can't do.
 def test_https_answers_with_no_length():
     subprocess.run(
@@ -154,4 +174,6 @@ threading.Thread(target=server.serve_forever, daemon=True).start()
 test_river_samples()
 test_wait_after_last_attempt()
 test_largest_scan()
+test_spike_limit_leaves_smooth_peaks()
+test_most_spikes()
 test_https_answers_with_no_length()
