@@ -98,15 +98,18 @@ pub fn scan_rows(
       and position(scan.sweep, gap.last) == gap_rows[index].to_mv.units
   }
 
-  limit = spike_limit else return gap_rows
-    + windows.all.map(window => metal_row(sample, scan_id, scan, window, dip_limit))
+  metal_rows = if spike_limit is some(limit) {
+    cleaned = spikes.replaced(scan, limit)
+    windows.all.map(window => {
+      row = metal_row(sample, scan_id, cleaned, window, dip_limit)
+      if row.is_shortfall() { return row }
+      Row { ..row, reason: explain_spikes(spikes.count_in(scan, window, limit)) }
+    })
+  } else {
+    windows.all.map(window => metal_row(sample, scan_id, scan, window, dip_limit))
+  }
 
-  cleaned = spikes.replaced(scan, limit)
-  gap_rows + windows.all.map(window => {
-    row = metal_row(sample, scan_id, cleaned, window, dip_limit)
-    if row.is_shortfall() { return row }
-    Row { ..row, reason: explain_spikes(spikes.count_in(scan, window, limit)) }
-  })
+  gap_rows + metal_rows
 }
 
 fn metal_row(sample: Str, scan_id: ScanId, scan: Scan, window: Window, dip_limit: DipLimit) -> Row {
