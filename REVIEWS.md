@@ -68,3 +68,58 @@ README.md or NOTES.md gives these, but the run itself doesn't warn, and exits wi
 - **Some waits are still lost.** `Retry-After: 5` was followed by a request within 1 s when it was in
   a 429 whose headers were cut off or had two lengths, or in a redirect whose body broke off.
   `Retry-After: 60s` gets 30 s.
+
+## 2027-01-07, at fbb3820
+I found one small bug, which refuses a file and gives no wrong number. The code hasn't changed since
+the review above, so its three bugs are still open.
+
+I looked where that review didn't, with the built tool and a real server on the loopback address:
+- About 75 more answers: interim, folded, chunked and compressed ones, trailers, errors whose bodies
+  stall, odd JSON, and 150,000 scans in a list. Each of 40 failing chunks got all its attempts.
+- Runs of 40,000 requests over http and 10,000 over https, in which memory and open files stayed
+  level. Also pausing a run for 15 s, killing its TLS helper, and an untrusted certificate.
+- Closed, full and nonblocking outputs, and a reader that stalls for two minutes.
+- Plans, windows and reports with a spreadsheet's line endings, quotes, encodings and empty rows, and
+  16 odd sample names carried from a pull into `quantify`.
+- `quantify` with 5,000 reports (0.6 s), 200,000 samples for one site (0.4 s), and 2,000 sites that
+  share 20,000 blank scans (3 s).
+- A scan that changes during its pull, clipped and crowded peaks, and poorly chosen additions.
+
+### Bugs
+1. **Spaces around a quoted cell aren't dropped, so the plan or the windows file is refused.**
+   - Input: README.md's example, with the plan's header `metal, site, sample, added_ug_l` and rows
+     like `lead, "weir, left bank", blanks, blank`. That site needs its quotes, for its comma.
+   - Right: `"weir, left bank",lead,found,2.000,…`, as it gives with no space before the quote.
+     NOTES.md says that spaces around a plan's cells are dropped, as in the windows file.
+   - Got: exit 2, with `an unquoted cell contains a quote, on line 2 (put the whole cell in quotes,
+     …)`, though it's in quotes already. A space after the closing quote is refused too, and so is the
+     window `"lead", "-500", "-440"`.
+
+### For the owner to decide
+Each of these follows the rules as they're written, and I saw each happen. No document warns of
+them. All but the last two exit with 0, and give no reason. Lead's window is -555 to -320 mV.
+
+- **Large additions can make polluted water `below_limit`, though r² looks good.** Take README.md's
+  blanks of 1, 2 and 3 nA and its water of 22 nA, with additions of 100 and 200 µg/L. Heights of 1022
+  and 2022 give `found,2.000`. If the first is 7% low, at 950, it's `below_limit` with a limit of
+  0.300 and r² 0.9983, though the water is 20 standard deviations above the blanks. At 1100 it's
+  `found,4.600`. Should a line that misses the water's own height be refused?
+- **Contaminated blanks make the water `below_limit`.** With blanks of 30, 31 and 32 nA, README.md's
+  example works out at -0.9 µg/L, and is reported as below 0.300. Only `blank_ug_l`, at 3.100, hints
+  at it. Should a concentration that's far below 0 be `not_quantified`?
+- **A scan that's replaced on the server during its pull is spliced.** If a 20 nA peak at -420 mV
+  becomes 120 nA from the chunk that starts at -400 mV, the row says 72.784 nA at -400 mV, which is
+  true of neither. The protocol can't show this. Should README.md require that a scan never changes?
+- **A peak that's clipped by the instrument's range reads low.** 300 nA at -440 mV (σ = 20 mV), cut
+  off flat at 100 nA, gives 100.000 nA at -468 mV. Should a flat top be reported?
+- **`quantify` doesn't check that its heights are of the same peak.** The water's top at -340 mV and
+  the additions' at -440 mV still give `found,2.000`. A pull takes a window's tallest peak, so
+  another substance can stand in for the metal. Should tops that are far apart be reported?
+- **A `chunk_points` over 20,000,001 leaves the whole sample unmeasured,** as malformed, with exit 1.
+  A server might write 2147483647 for "one chunk". README.md's protocol gives no such limit.
+- **The tool doesn't start if it's copied without the stet-tls file that's built beside it.** Even
+  `quantify` and `--help` stop, with exit 101 and a clear message. README.md doesn't mention the file.
+
+One more wait is lost, beside those above. A whole 429 with `Retry-After: 5` and a Transfer-Encoding
+of `identity` or `gzip, chunked` was followed by a request within 0.6 s. README.md's "ambiguous"
+headers may be meant to cover that.
