@@ -4,6 +4,7 @@ import server/scenarios {
   CommandResult, FakeResponse, PeerRequest, Peers, peer_address, run_command, set_peer,
   start_command, write_file,
 }
+import ./heights { Height }
 
 with scenarios
 
@@ -727,6 +728,74 @@ test "r² may be exactly 0.98, and the largest values are exact" {
       huge,lead,found,999999.980,0.030,0.020,1.0000,6,0,
 
       """
+  })
+}
+
+// A report's rows for these scans of a sample. A height of 0 is a scan with no peak.
+fn lead_rows(sample: Str, heights: [Height]) -> List<Text> {
+  List.filled_by(heights.size, index => {
+    height = heights[index]
+    if height == 0 { return "{sample},{index},lead,no_peak,,,,-555.000,-320.000," }
+    "{sample},{index},lead,peak,-440.000,{height},{height * 50},-490.000,-390.000,"
+  })
+}
+
+// Returns the exit code, and the row from its finding on, for these blanks and for heights at
+// additions of 0, `step` and twice that.
+fn series_result(blanks: [Height], heights: [Height; 3], step: Int) -> (Int, Text) {
+  var plan = "site,metal,sample,added_ug_l\nw,lead,b,blank", saved = lead_rows("b", blanks)
+  for index, height in heights {
+    plan.add("\nw,lead,w{index},{index * step}")
+    saved += lead_rows("w{index}", [height])
+  }
+
+  outcome = quantified(plan, [("report.csv", saved.join("\n"))])
+  (outcome.exit_code, outcome.stdout.trim_prefix("{results_header}w,lead,").trim_suffix("\n"))
+}
+
+fn with_large_additions(heights: [Height; 3]) -> (Int, Text) {
+  series_result([1, 2, 3], heights, step: 100)
+}
+
+fn not_quantified(reason: Str) -> (Int, Text) { (1, "not_quantified,,,,,6,0,{reason}") }
+
+test "a line that misses the water is refused, unless it doesn't even fit" {
+  missed = not_quantified("the line misses the water")
+  offline(() => {
+    expect with_large_additions([22, 1022, 2022]) == (0, "found,2.000,0.300,0.200,1.0000,6,0,")
+    expect with_large_additions([22, 950, 2022]) == missed
+    expect with_large_additions([22, 1100, 2022]) == missed
+    expect with_large_additions([2.5, 1080.5, 2002.5]) == missed
+    expect with_large_additions([22, 1500, 2022]) == not_quantified("the heights don't fit a line")
+  })
+}
+
+test "a line may miss the water by the limit once both are rounded, but not by more" {
+  missed = not_quantified("the line misses the water")
+  offline(() => {
+    expect with_large_additions([12, 1021, 2012]) == (0, "found,1.300,0.300,0.200,1.0000,6,0,")
+    expect with_large_additions([12, 1021.014, 2012]) == (0, "found,1.300,0.300,0.200,1.0000,6,0,")
+    expect with_large_additions([12, 1021.03, 2012]) == missed
+    expect with_large_additions([12, 1003, 2012]) == (0, "found,0.700,0.300,0.200,1.0000,6,0,")
+    expect with_large_additions([12, 1002.97, 2012]) == missed
+  })
+}
+
+test "a line may miss the water by a fifth of its own level, but not by more" {
+  missed = not_quantified("the line misses the water")
+  offline(() => {
+    expect with_large_additions([52, 1082, 2052]) == (0, "found,6.000,0.300,0.200,0.9997,6,0,")
+    expect with_large_additions([52, 1082.03, 2052]) == missed
+    expect with_large_additions([52, 1022, 2052]) == (0, "found,4.000,0.300,0.200,0.9997,6,0,")
+    expect with_large_additions([52, 1021.97, 2052]) == missed
+  })
+}
+
+test "water that reads no higher than the blanks is below the limit, wherever the line passes" {
+  offline(() => {
+    expect with_large_additions([2, 930, 2002]) == (0, "below_limit,,0.300,0.200,0.9983,6,0,")
+    expect with_large_additions([2, 1080, 2002]) == (0, "below_limit,,0.300,0.200,0.9980,6,0,")
+    expect with_large_additions([0, 1078, 2000]) == (0, "below_limit,,0.300,0.200,0.9980,6,0,")
   })
 }
 
