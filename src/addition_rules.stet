@@ -28,7 +28,13 @@ pub spec fn rounds_to(a: Fraction, n: Int) -> Bool {
   a.bottom > 0 and (2 * n - 1) * a.bottom <= 2 * a.top < (2 * n + 1) * a.bottom
 }
 
-// The same for a's square root, which needn't be a fraction itself.
+spec fn rounded(a: Fraction) -> Int {
+  claim if a.bottom > 0 { rounds_to(a, result) }
+
+  if a.bottom > 0 { (2 * a.top + a.bottom).floor_div(2 * a.bottom) } else { 0 }
+}
+
+// Whether a's square root rounds to n. The root needn't be a fraction itself.
 pub spec fn root_rounds_to(a: Fraction, n: Int) -> Bool {
   n >= 0
     and a.bottom > 0
@@ -106,10 +112,17 @@ spec fn is_true_quality(quality: Quality, blanks: [Signal], points: [Point]) -> 
     and is_true_r2(quality.r2.value(), sums(points))
 }
 
-pub spec fn is_water_above(blank_mean: Fraction, points: [Point]) -> Bool {
+pub spec fn water_mean(points: [Point]) -> Fraction {
   water = points.filter(point => point.added == 0)
-  water_mean = Fraction { top: water.sum(point => point.signal.units), bottom: water.size }
-  is_positive(minus(water_mean, blank_mean))
+  Fraction { top: water.sum(point => point.signal.units), bottom: water.size }
+}
+
+pub spec fn is_water_above(blank_mean: Fraction, points: [Point]) -> Bool {
+  is_positive(minus(water_mean(points), blank_mean))
+}
+
+pub spec fn own_level(blank_mean: Fraction, points: [Point]) -> Int {
+  rounded(over(minus(water_mean(points), blank_mean), slope(sums(points))))
 }
 
 pub spec fn has_three_amounts(points: [Point]) -> Bool {

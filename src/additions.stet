@@ -38,6 +38,14 @@ pub fn quantify(blanks: [Signal], points: [Point]) -> Outcome {
     any point in points { point.added == 0 and point.signal > 0 }
   }
 
+  // Whatever the additions read, the answer agrees with what the water itself read.
+  spec own_level = rules.own_level(rules.mean(blanks), points)
+  claim if result is :below_limit(quality) { own_level <= 2 * quality.limit.value() }
+  claim if result is :found(amount, quality) {
+    (amount.value() - own_level).abs() <= quality.limit.value()
+      or 4 * own_level <= 5 * amount.value() <= 6 * own_level
+  }
+
   // Every outcome, and every number in it, is the one that README.md's rules give.
   claim rules.is_true_outcome(result, blanks, points)
 
