@@ -68,6 +68,10 @@ pub proof fn higher_water_has_peak(blanks: [Signal], points: [Point]) {
   prove water.sum(point => point.signal.units) > 0
 }
 
+pub proof fn rounding_is_unique(a: Fraction, n: Int) {
+  claim if rounds_to(a, n) { rounded(a) == n }
+}
+
 pub proof fn factor_cancels(a: Fraction, factor: Int, n: Int) {
   claim if factor > 0 and rounds_to(a, n) {
     rounds_to(Fraction { top: factor * a.top, bottom: factor * a.bottom }, n)

@@ -1,5 +1,6 @@
 // README.md's rules for a concentration, as claims state them. They're in whole units, and share no
 // code with additions.stet, so that one slip can't change both.
+import big { Integer }
 import ./additions { Obstacle, Outcome, Point, Quality, Signal }
 
 part addition_lemmas
@@ -28,7 +29,7 @@ pub spec fn rounds_to(a: Fraction, n: Int) -> Bool {
   a.bottom > 0 and (2 * n - 1) * a.bottom <= 2 * a.top < (2 * n + 1) * a.bottom
 }
 
-spec fn rounded(a: Fraction) -> Int {
+pub spec fn rounded(a: Fraction) -> Int {
   claim if a.bottom > 0 { rounds_to(a, result) }
 
   if a.bottom > 0 { (2 * a.top + a.bottom).floor_div(2 * a.bottom) } else { 0 }
@@ -121,8 +122,8 @@ pub spec fn is_water_above(blank_mean: Fraction, points: [Point]) -> Bool {
   is_positive(minus(water_mean(points), blank_mean))
 }
 
-pub spec fn own_level(blank_mean: Fraction, points: [Point]) -> Int {
-  rounded(over(minus(water_mean(points), blank_mean), slope(sums(points))))
+pub spec fn own_level(at_zero: Fraction, blank_mean: Fraction, s: Sums) -> Int {
+  rounded(over(minus(at_zero, blank_mean), slope(s)))
 }
 
 pub spec fn has_three_amounts(points: [Point]) -> Bool {
@@ -139,18 +140,38 @@ spec fn obstacle(blanks: [Signal], points: [Point]) -> Obstacle? {
   none
 }
 
+// The obstacles that come after those, and need the line's limit.
+spec fn disagreement(limit: Int, blanks: [Signal], points: [Point]) -> Obstacle? {
+  own = own_level(water_mean(points), mean(blanks), sums(points))
+  distance = (rounded(concentration(mean(blanks), sums(points))) - own).abs()
+  if is_water_above(mean(blanks), points) and distance > limit and 5 * distance > own {
+    return :misses_water
+  }
+
+  none
+}
+
 pub spec fn is_true_outcome(outcome: Outcome, blanks: [Signal], points: [Point]) -> Bool {
   exact = concentration(mean(blanks), sums(points))
   is_water_higher = is_water_above(mean(blanks), points)
   match outcome {
-    :not_quantified(given) => obstacle(blanks, points) == given
+    :not_quantified(given) => if obstacle(blanks, points) is some(first) {
+      given == first
+    } else {
+      any limit: Integer {
+        is_true_limit(limit.value(), variance(blanks), sums(points))
+          and disagreement(limit.value(), blanks, points) == given
+      }
+    }
     :found(amount, quality) => obstacle(blanks, points) is none
       and is_true_quality(quality, blanks, points)
+      and disagreement(quality.limit.value(), blanks, points) is none
       and rounds_to(exact, amount.value())
       and amount.value() > quality.limit.value()
       and is_water_higher
     :below_limit(quality) => obstacle(blanks, points) is none
       and is_true_quality(quality, blanks, points)
+      and disagreement(quality.limit.value(), blanks, points) is none
       and not (rounds_above(exact, quality.limit.value()) and is_water_higher)
   }
 }

@@ -20,6 +20,7 @@ pub table Obstacle  | reason: Str {
   too_few_additions | "too few additions"
   no_rise           | "the heights don't rise"
   poor_fit          | "the heights don't fit a line"
+  misses_water      | "the line misses the water"
 }
 
 const min_blanks = 3
@@ -39,11 +40,11 @@ pub fn quantify(blanks: [Signal], points: [Point]) -> Outcome {
   }
 
   // Whatever the additions read, the answer agrees with what the water itself read.
-  spec own_level = rules.own_level(rules.mean(blanks), points)
-  claim if result is :below_limit(quality) { own_level <= 2 * quality.limit.value() }
+  spec level = rules.own_level(rules.water_mean(points), rules.mean(blanks), rules.sums(points))
+  claim if result is :below_limit(quality) { level <= 2 * quality.limit.value() }
   claim if result is :found(amount, quality) {
-    (amount.value() - own_level).abs() <= quality.limit.value()
-      or 4 * own_level <= 5 * amount.value() <= 6 * own_level
+    (amount.value() - level).abs() <= quality.limit.value()
+      or 4 * level <= 5 * amount.value() <= 6 * level
   }
 
   // Every outcome, and every number in it, is the one that README.md's rules give.
@@ -60,9 +61,22 @@ pub fn quantify(blanks: [Signal], points: [Point]) -> Outcome {
   noise = Totals.of_signals(blanks)
   quality = Quality { limit: line.limit(noise), blank: line.level(noise), r2: line.r2() }
   amount = line.concentration(noise)
+  proof rules.rounding_is_unique(rules.concentration(noise.mean(), line.sums()), amount.value())
+
+  // r² says little about the line's foot, since large additions outweigh the water in the fit.
+  water = Totals.of_water(points)
+  is_water_above = water.excess_over(noise).sign() > 0
+  own_level = line.own_level(water, noise)
+  prove water.count > 0
+  prove is_water_above == rules.is_water_above(rules.mean(blanks), points)
+  prove own_level.value() == level
+  prove if is_water_above { level >= 0 } else { level <= 0 }
+  if is_water_above and misses(amount, own_level, quality.limit) {
+    return :not_quantified(:misses_water)
+  }
 
   // A bent line can pass above the blanks although the water itself doesn't.
-  if amount.compare(quality.limit) > 0 and is_water_above(points, noise) {
+  if amount.compare(quality.limit) > 0 and is_water_above {
     proof rules.higher_water_has_peak(blanks, points)
     :found(amount, quality)
   } else {
@@ -78,11 +92,9 @@ fn has_enough_additions(points: [Point]) -> Bool {
     and points.any(point => point.added != 0 and point.added != spiked.added)
 }
 
-fn is_water_above(points: [Point], blanks: Totals) -> Bool {
-  claim if blanks.count > 0 { result == rules.is_water_above(blanks.mean(), points) }
-
-  water = Totals(points.filter(point => point.added == 0).map(point => point.signal.units))
-  water.excess_over(blanks).sign() > 0
+fn misses(amount: Integer, own_level: Integer, limit: Integer) -> Bool {
+  distance = amount.sub(own_level).abs()
+  distance.compare(limit) > 0 and distance.mul_int(5).compare(own_level) > 0
 }
 
 data Totals { count: Size, sum: Integer, squares: Integer }
@@ -107,6 +119,12 @@ fn Totals.of_signals(signals: [Signal]) -> Totals {
     and result.variance() == rules.variance(signals)
 
   Totals(signals.map(signal => signal.units))
+}
+
+fn Totals.of_water(points: [Point]) -> Totals {
+  claim result.mean() == rules.water_mean(points)
+
+  Totals(points.filter(point => point.added == 0).map(point => point.signal.units))
 }
 
 // The sum of the squared distances from the mean, times the count so that it's whole.
@@ -205,6 +223,22 @@ fn Line.concentration(self, blanks: Totals) -> Integer {
     == Fraction { top: factor * reduced.top, bottom: factor * reduced.bottom }
   proof rules.factor_cancels(reduced, factor, amount.value())
   amount
+}
+
+// What the water's own heights come to, using nothing of the line but its slope.
+fn Line.own_level(self, water: Totals, blanks: Totals) -> Integer {
+  claim if rules.rises(@sums()) and water.count > 0 and blanks.count > 0 {
+    result.value() == rules.own_level(water.mean(), blanks.mean(), @sums())
+  }
+
+  top = water.excess_over(blanks).mul(@x.variation())
+  bottom = @covariation().mul_int(water.count).mul_int(blanks.count)
+  level = nearest(top, bottom)
+  proof rules.rounding_is_unique(
+    Fraction { top: top.value(), bottom: bottom.value() },
+    level.value(),
+  )
+  level
 }
 
 fn Line.limit(self, blanks: Totals) -> Integer {

@@ -49,7 +49,7 @@ test "identical blanks give a limit of 0.001" {
 
 test "a bent line doesn't find metal in water that reads no higher than the blanks" {
   expect outcome([0, 0, 0], [0, 11, 20]) == "below limit 1, blank 0, r2 9967"
-  expect outcome([0, 0, 0], [0.000001, 11, 20]) == "33, limit 1, blank 0, r2 9967"
+  expect outcome([0, 0, 0], [0.000001, 11, 20]) == "the line misses the water"
 }
 
 test "r² is compared with 0.98 before it's rounded" {
