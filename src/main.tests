@@ -799,6 +799,44 @@ test "water that reads no higher than the blanks is below the limit, wherever th
   })
 }
 
+test "blanks that read above the water are refused, unless the line doesn't even fit" {
+  offline(() => {
+    expect series_result([30, 31, 32], [22, 32, 42], step: 1)
+      == not_quantified("the blanks read above the water")
+    expect series_result([30, 31, 32], [22, 40, 42], step: 1)
+      == not_quantified("the heights don't fit a line")
+  })
+}
+
+test "the water may be twice the limit below the blanks once both are rounded, but not more" {
+  clean = (0, "below_limit,,0.300,2.800,1.0000,6,0,")
+  offline(() => {
+    expect series_result([27, 28, 29], [22, 32, 42], step: 1) == clean
+    expect series_result([27, 28, 29], [21.995, 31.995, 41.995], step: 1) == clean
+    expect series_result([27, 28, 29], [21.99, 31.99, 41.99], step: 1)
+      == not_quantified("the blanks read above the water")
+  })
+}
+
+test "the water is compared with the blanks after its dilution is allowed for" {
+  plan = """
+    site,metal,sample,added_ug_l,dilution
+    w,lead,b,blank,1
+    w,lead,w0,0,10
+    w,lead,w1,1,10
+    w,lead,w2,2,10
+    """
+
+  saved = lead_rows("b", [27, 28, 29])
+    + lead_rows("w0", [9, 11])
+    + lead_rows("w1", [20])
+    + lead_rows("w2", [30])
+  offline(() => {
+    expect quantified(plan, [("report.csv", saved.join("\n"))])
+      == CommandResult { stdout: "{results_header}w,lead,found,0.720,0.030,0.280,0.9928,7,0,\n" }
+  })
+}
+
 test "a row with spikes replaced counts like any other, whatever the spike limit" {
   plan = """
     site,metal,sample,added_ug_l
