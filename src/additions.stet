@@ -41,7 +41,7 @@ pub fn quantify(blanks: [Signal], points: [Point]) -> Outcome {
 
   // Whatever the additions read, the answer agrees with what the water itself read.
   spec level = rules.own_level(rules.water_mean(points), rules.mean(blanks), rules.sums(points))
-  claim if result is :below_limit(quality) { level <= 2 * quality.limit.value() }
+  claim if result is :below_limit(quality) { level.abs() <= 2 * quality.limit.value() }
   claim if result is :found(amount, quality) {
     (amount.value() - level).abs() <= quality.limit.value()
       or 4 * level <= 5 * amount.value() <= 6 * level
