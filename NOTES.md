@@ -21,7 +21,8 @@
 7. No `peak` or `no_peak` is reported for a window that dips too far, by README.md's rule, and no
    other window is refused for its dip. With `--spike-limit`, that goes by the new readings.
 8. A concentration is only reported above its detection limit, from a rising line that fits. It's
-   within the limit, or a fifth, of the water's own level.
+   within the limit, or a fifth, of the water's own level. Water is never `below_limit` if its own
+   level is more than twice the limit from 0.
 9. No scan counts twice in a result. One that wasn't measured never counts as a height, and is
    counted as left out.
 10. Every site and metal in a plan gets exactly one row.

@@ -148,6 +148,7 @@ spec fn disagreement(limit: Int, blanks: [Signal], points: [Point]) -> Obstacle?
     return :misses_water
   }
 
+  if -own > 2 * limit { return :blanks_above }
   none
 }
 

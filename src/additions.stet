@@ -21,6 +21,7 @@ pub table Obstacle  | reason: Str {
   no_rise           | "the heights don't rise"
   poor_fit          | "the heights don't fit a line"
   misses_water      | "the line misses the water"
+  blanks_above      | "the blanks read above the water"
 }
 
 const min_blanks = 3
@@ -74,6 +75,8 @@ pub fn quantify(blanks: [Signal], points: [Point]) -> Outcome {
   if is_water_above and misses(amount, own_level, quality.limit) {
     return :not_quantified(:misses_water)
   }
+
+  if own_level.compare(quality.limit.mul_int(-2)) < 0 { return :not_quantified(:blanks_above) }
 
   // A bent line can pass above the blanks although the water itself doesn't.
   if amount.compare(quality.limit) > 0 and is_water_above {

@@ -62,6 +62,8 @@ def model_outcome(blanks, points):
     own_level = rounded((water - blank) / slope)
     if water > blank and abs(concentration - own_level) > max(limit, own_level / 5):
         return "the line misses the water"
+    if own_level < -2 * limit:
+        return "the blanks read above the water"
 
     quality = [written(limit), written(blank / slope), written(r2, 4)]
     if concentration > limit and water > blank:
@@ -144,9 +146,10 @@ def test_generated_plans():
             noise = abs(rise) * Fraction(rng.choice(["0", "0.02", "0.2", "0.5"]))
             water = abs(rise) * Fraction(rng.choice(["0", "0.1", "3"]))
             bend = rise * Fraction(rng.choice(["0", "0", "0.1", "-0.1"]))
+            contamination = abs(rise) * Fraction(rng.choice(["0", "0", "0", "1"]))
             for index in [None] + rng.sample(range(4), rng.choice([3, 4, 4])):
                 sample, dilution = f"s{site}-{index}", Fraction(rng.choice(["1", "1", "1.125", "1000"] if rise > 10 else ["1"]))
-                level = 0 if index is None else water + rise * index + (bend if index == 1 else 0)
+                level = contamination if index is None else water + rise * index + (bend if index == 1 else 0)
                 plan.append(Entry(f"s{site}", metal, sample, None if index is None else step * index, dilution))
                 rows += generated_scans(rng, sample, metal, level / dilution, noise / dilution)
             if site > 0 and rng.random() < 0.3:
@@ -156,7 +159,7 @@ def test_generated_plans():
     rng.shuffle(rows)
     outcomes = collections.Counter(cells[9].split(" for ")[0] or cells[2] for cells in compare(plan, rows))
     print(outcomes)
-    assert len(outcomes) == 8 and min(outcomes.values()) >= 20
+    assert len(outcomes) == 9 and min(outcomes.values()) >= 20
 
 
 # Their sums of squares are beyond 128 bits.
