@@ -157,8 +157,8 @@ fn lead_in(currents: Str, options: Str = "", to_mv: Int = -440) -> (Int, Text) {
   (outcome.exit_code, outcome.stdout.lines().last() else panic("there's a header"))
 }
 
-fn refusal(reason: Str) -> (Int, Text) {
-  (1, "s,1,lead,not_measured,,,,-500.000,-440.000,{reason}")
+fn refusal(reason: Str, to_mv: Int = -440) -> (Int, Text) {
+  (1, "s,1,lead,not_measured,,,,-500.000,{to_mv}.000,{reason}")
 }
 
 test "a peak's flank isn't reported as no peak, unless the dip limit allows it" {
@@ -250,6 +250,66 @@ test "a spike at a window's end is judged by its neighbor outside, unless that w
       == (0, "s,1,lead,peak,-470.000,10.000,340.000000,-500.000,-450.000,spikes replaced: 2")
     expect lead_in("null, 40, 0, 0, 0, 0, 0, 0, 0", "--spike-limit 5")
       == refusal("the readings dip 33.333 nA below the baseline")
+  })
+}
+
+const doubtful_end = "the window may end on a spike"
+
+test "a low reading at a scan's end doesn't make a peak, if spikes are looked for" {
+  with_tool(() => {
+    expect lead_in("-40, 0, 0, 0, 0, 0, 0", "--spike-limit 5") == refusal(doubtful_end)
+    expect lead_in("0, 0, 0, 0, 0, 0, -40", "--spike-limit 5") == refusal(doubtful_end)
+    expect lead_in("-40, 0, 0, 0, 0, 0, 0")
+      == (0, "s,1,lead,peak,-490.000,33.333,1000.000000,-500.000,-440.000,")
+    expect lead_in("40, 0, 0, 0, 0, 0, 0", "--spike-limit 5")
+      == refusal("the readings dip 33.333 nA below the baseline")
+  })
+}
+
+test "a low reading beside a gap doesn't make a peak, and the gap is still reported" {
+  with_tool(() => {
+    (start_mv, currents, lost_mv) = each(
+      (-510, "null, -40, 0, 8, 10, 8, 0, 0, 0", "-510.000"),
+      (-500, "0, 0, 0, 8, 10, 8, -40, null", "-430.000"),
+    )
+
+    Peers.start_mv = start_mv
+    expect lead_in(currents, "--spike-limit 5") == refusal(doubtful_end)
+    expect run_command("--spike-limit 5 w.csv s").stdout.lines()[1]
+      == "s,1,,gap,,,,{lost_mv},{lost_mv},missing on the server"
+  })
+}
+
+test "a scan's end may be the spike limit below its neighbor, but not more" {
+  with_tool(() => {
+    expect lead_in("0, 5, 8, 10, 8, 5, 0", "--spike-limit 5")
+      == (0, "s,1,lead,peak,-470.000,10.000,360.000000,-500.000,-440.000,")
+    expect lead_in("0, 5.001, 8, 10, 8, 5, 0", "--spike-limit 5") == refusal(doubtful_end)
+  })
+}
+
+test "a window's end is only doubted if it's still low once spikes are replaced" {
+  with_tool(() => {
+    (start_mv, currents) = each((-500, "0, 40, 0, 0, 0, 0, 0"), (-510, "0, -40, 0, 0, 0, 0, 0, 0"))
+    Peers.start_mv = start_mv
+    expect lead_in(currents, "--spike-limit 5")
+      == (0, "s,1,lead,no_peak,,,,-500.000,-440.000,spikes replaced: 1")
+  })
+}
+
+test "a real peak that rises steeply from a scan's end is refused too" {
+  with_tool(() => {
+    currents = each("0, 10, 18, 20, 18, 10, 0, 0, 90, 0, 0", "0, 8, 10, 12, 10, 8, 0, -40, 0, 0, 0")
+    expect lead_in(currents, "--spike-limit 5", to_mv: -400) == refusal(doubtful_end, to_mv: -400)
+  })
+}
+
+test "a dip comes before a doubtful end, which comes before no peak" {
+  with_tool(() => {
+    currents = "0, 6, 6, 6, 40, 80, 120"
+    expect lead_in(currents, "--spike-limit 5")
+      == refusal("the readings dip 54.000 nA below the baseline")
+    expect lead_in(currents, "--spike-limit 5 --dip-limit 54") == refusal(doubtful_end)
   })
 }
 
