@@ -1,4 +1,5 @@
 import ./scans { Reading, Sweep }
+import ./units { Current }
 
 fn windows_of(rows: Str) -> Windows { windows.parse("metal,from_mv,to_mv\n{rows}") }
 
@@ -141,4 +142,28 @@ test "the highest spike limit changes no row" (readings: [Reading; 9], dip_limit
   chosen = windows_of("zinc,-50,-20\nlead,-10,30")
   expect scan_rows("weir", "1", any_scan, chosen, dip_limit, spike_limit: 200_000_000)
     == scan_rows("weir", "1", any_scan, chosen, dip_limit)
+}
+
+// This is about the harm, and knows nothing of how spikes are found.
+test "wherever one stray reading lies in a flat scan, no peak is taller than the spike limit" (
+  level: Current,
+  stray: Current,
+  dip_limit: DipLimit,
+  limit: SpikeLimit,
+) {
+  sweep = Sweep { start: 0, step: 10, points: 7 }
+  chosen = windows_of("lead,{each("0,60", "5,55", "0,30", "20,60")}")
+  for stray_at in 0..7 {
+    // The last time round, nothing is lost.
+    for lost_at in 0..=7 {
+      readings = List.filled_by(7, index => {
+        if index == lost_at { return Reading.lost(:missing) }
+        Reading.fetched(if index == stray_at { stray } else { level })
+      })
+
+      for row in scan_rows("weir", "1", Scan { sweep, readings }, chosen, dip_limit, limit) {
+        if row.height_na is some(height) { expect height <= limit }
+      }
+    }
+  }
 }
