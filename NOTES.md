@@ -1,11 +1,5 @@
 # Notes
 
-## Open questions
-- **Can a reading beside a lost one be a spike?** The ticket doesn't say. Here it never is, like a
-  scan's first and last, since it can't be compared with both neighbors. So if a gap lies just
-  outside a window, a spike at that end of the window stays, and tilts the baseline. The gap is
-  still reported, and the exit code is 1.
-
 ## Rules that must always hold
 1. A reported peak never spans a gap in the fetched data.
 2. A peak's potential lies inside the window of the metal that it's reported for.
@@ -30,6 +24,8 @@
     row has a reason.
 12. With it, only spikes are replaced, and a `peak` or `no_peak` row always says how many were in
     its window. An empty reason means none.
+13. With it, no `peak` or `no_peak` is reported for a window that may end on a spike, by README.md's
+    rule, and no other window is refused for that.
 
 ## Other rules
 - The server's protocol is the one in README.md.

@@ -211,8 +211,9 @@ test "a dip limit of 0 is accepted, but windows that share an end still aren't" 
 
 test "a spike doesn't pass for the peak, however the scan is split into chunks" {
   with_tool(() => {
-    Peers.chunk_points = each(11, 8, 1)
-    currents = "0, 10, 18, 20, 18, 10, 0, 0, 90, 0, 0"
+    Peers.chunk_points = each(12, 11, 9, 8, 1)
+    Peers.start_mv = -510
+    currents = "0, 0, 10, 18, 20, 18, 10, 0, 0, 90, 0, 0"
     expect lead_in(currents, "--spike-limit 5", to_mv: -400)
       == (0, "s,1,lead,peak,-470.000,20.000,760.000000,-500.000,-440.000,spikes replaced: 1")
     expect lead_in(currents, to_mv: -400)
@@ -232,7 +233,8 @@ test "a reading may stand out by the spike limit, but not by more" {
 
 test "a spike downward isn't a dip, once it's replaced" {
   with_tool(() => {
-    currents = "0, 8, 10, 12, 10, 8, 0, -40, 0, 0, 0"
+    Peers.start_mv = -510
+    currents = "0, 0, 8, 10, 12, 10, 8, 0, -40, 0, 0, 0"
     expect lead_in(currents, "--spike-limit 5", to_mv: -400)
       == (0, "s,1,lead,peak,-470.000,12.000,480.000000,-500.000,-440.000,spikes replaced: 1")
     expect lead_in(currents, to_mv: -400)
@@ -322,7 +324,8 @@ test "a spike that's two readings wide survives" {
 
 test "a spike limit of 0 clips a real peak's top, and the highest leaves it" {
   with_tool(() => {
-    currents = "0, 10, 18, 20, 18, 10, 0"
+    Peers.start_mv = -510
+    currents = "0, 0, 10, 18, 20, 18, 10, 0, 0"
     expect lead_in(currents, "--spike-limit 0")
       == (0, "s,1,lead,peak,-480.000,18.000,740.000000,-500.000,-440.000,spikes replaced: 1")
     expect lead_in(currents, "--spike-limit 200000000") == lead_in(currents)

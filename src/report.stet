@@ -48,8 +48,14 @@ pub fn scan_rows(
   claim every index, window in windows.all {
     row = result[gap_count + index]
     if spike_limit is some(limit) {
-      is_true_metal_row(row, spikes.replaced(scan, limit), window, dip_limit)
-        and tells_of_spikes(row, spikes.true_count(scan, window, limit))
+      cleaned = spikes.replaced(scan, limit)
+      if peak_rules.is_measurable(cleaned, window, dip_limit.units)
+          and spikes.has_low_end(cleaned, window, limit) {
+        row.finding == :not_measured and is_bare_row_for(row, window) and row.reason == doubtful_end
+      } else {
+        is_true_metal_row(row, cleaned, window, dip_limit)
+          and tells_of_spikes(row, spikes.true_count(scan, window, limit))
+      }
     } else {
       is_true_metal_row(row, scan, window, dip_limit) and tells_of_spikes(row, 0)
     }
@@ -103,6 +109,10 @@ pub fn scan_rows(
     windows.all.map(window => {
       row = metal_row(sample, scan_id, cleaned, window, dip_limit)
       if row.is_shortfall() { return row }
+      if spikes.may_end_on_spike(cleaned, window, limit) {
+        return Row { ..window_row(sample, window), scan: scan_id, reason: doubtful_end }
+      }
+
       Row { ..row, reason: explain_spikes(spikes.count_in(scan, window, limit)) }
     })
   } else {
@@ -183,6 +193,8 @@ fn explain_obstacle(obstacle: Obstacle, scan: Scan) -> Text {
     :dip(dip) => "the readings dip {dip} nA below the baseline"
   }
 }
+
+const doubtful_end = "the window may end on a spike"
 
 fn explain_spikes(count: Size) -> Text? {
   claim (result is none) == (count == 0)

@@ -57,12 +57,37 @@ pub fn count_in(scan: Scan, window: Window, limit: SpikeLimit) -> Size {
 fn replacement(scan: Scan, index: Int, limit: SpikeLimit) -> Current? {
   require 0 <= index < scan.readings.size
 
-  :fetched(before) = try scan.readings.get(index - 1) else return none
-  :fetched(current) = scan.readings[index] else return none
-  :fetched(after) = try scan.readings.get(index + 1) else return none
+  before = try fetched_at(scan, index - 1)
+  current = try fetched_at(scan, index)
+  after = try fetched_at(scan, index + 1)
 
   (lower, higher) = (min(before, after), max(before, after))
   if current - higher > limit { higher } else if lower - current > limit { lower } else { none }
+}
+
+// Whether the window starts or ends on a low reading that can't be told from a spike. The baseline
+// would rest on it, and lift the other readings into a peak. `scan` has had its spikes replaced.
+pub fn may_end_on_spike(scan: Scan, window: Window, limit: SpikeLimit) -> Bool {
+  require scan.sweep.start <= window.low and window.high <= scan.sweep.end()
+  claim if peak_rules.has_baseline(scan, window) { result == has_low_end(scan, window, limit) }
+  claim never panics
+
+  (first, end) = scan.sweep.indexes_between(window.low, window.high)
+  is_below_only_neighbor(scan, first, limit) or is_below_only_neighbor(scan, end - 1, limit)
+}
+
+fn is_below_only_neighbor(scan: Scan, index: Int, limit: SpikeLimit) -> Bool {
+  current = fetched_at(scan, index) else return false
+  match (fetched_at(scan, index - 1), fetched_at(scan, index + 1)) {
+    (some(neighbor), none) | (none, some(neighbor)) => neighbor - current > limit
+    else => false
+  }
+}
+
+// It's none for a reading that was lost, or that's beyond the scan's ends.
+fn fetched_at(scan: Scan, index: Int) -> Current? {
+  :fetched(current) = try scan.readings.get(index) else return none
+  current
 }
 
 // The rest restates README.md's rules for the claims, and shares no code with the functions above.
@@ -85,4 +110,20 @@ spec fn is_nearer_neighbor(scan: Scan, index: Int, current: Current) -> Bool {
 pub spec fn true_count(scan: Scan, window: Window, limit: SpikeLimit) -> Int {
   range_list(first_inside(scan.sweep, window), last_inside(scan.sweep, window) + 1)
     .count(index => is_spike(scan, index, limit))
+}
+
+// This only applies to a window that has a baseline, so the readings inside it were all fetched.
+pub spec fn has_low_end(scan: Scan, window: Window, limit: SpikeLimit) -> Bool {
+  first = first_inside(scan.sweep, window)
+  last = last_inside(scan.sweep, window)
+  (is_absent(scan, first - 1) and rise(scan, first, first + 1) > limit.units)
+    or (is_absent(scan, last + 1) and rise(scan, last, last - 1) > limit.units)
+}
+
+spec fn is_absent(scan: Scan, index: Int) -> Bool {
+  index < 0 or index >= scan.readings.size or scan.readings[index] is :lost(_)
+}
+
+spec fn rise(scan: Scan, from: Int, to: Int) -> Int {
+  peak_rules.current_at(scan, to) - peak_rules.current_at(scan, from)
 }

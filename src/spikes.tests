@@ -65,6 +65,23 @@ test "a window's count includes both its ends, and nothing beyond them" {
   expect counted(currents, -480, -470) == 0 and counted(currents, -489, -481) == 0
 }
 
+fn is_doubted(
+  currents: [Current?],
+  low: Potential,
+  high: Potential,
+  limit: SpikeLimit = 5,
+) -> Bool {
+  may_end_on_spike(scan_of(currents), Window { metal: :lead, low, high }, limit)
+}
+
+test "a low reading is only doubted if it's at the window's end, and has one neighbor" {
+  expect is_doubted([-40, 0, 0, 0], -500, -470) and not is_doubted([-40, 0, 0, 0], -499.999, -470)
+  expect is_doubted([0, 0, 0, -40], -500, -470) and not is_doubted([0, 0, 0, -40], -500, -470.001)
+  expect is_doubted([none, -40, 0, 0], -495, -470) and not is_doubted([-40, -40, 0, 0], -495, -470)
+  expect is_doubted([0, 0, -40, none], -500, -475) and not is_doubted([0, 0, -40, -40], -500, -475)
+  expect not is_doubted([40, 0, 0, 40], -500, -470)
+}
+
 test "every small scan agrees with a median of three, and its changes are counted" {
   limit = SpikeLimit(each(0, 1, 2))
   levels: List<Current?> = [none, -1, 0, 1, 3]
