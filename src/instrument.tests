@@ -385,6 +385,43 @@ test "a date is read by the server's clock, even if that's wrong" {
   expect waits_after_twice(answer(each(429, 500), dates)).all(wait => lasts(wait, 1m))
 }
 
+fn date_in(zone: Str, moment: Moment) -> Text { time.format_http(moment).replace("GMT", zone) }
+
+test "a slow server's Date is read if its zone means GMT, and otherwise its wait is 30 s" {
+  sent_at = Clock.now() - 1h
+  (date, expected) = each(
+    (date_in("GMT", sent_at), 20s),
+    (date_in("-0000", sent_at), 20s),
+    (date_in("+0000", sent_at), 20s),
+    (date_in("UTC", sent_at), 20s),
+    (date_in("utc", sent_at), 20s),
+    (date_in("+0100", sent_at), 30s),
+    ("junk", 30s),
+    ("UTC", 30s),
+    ("", 30s),
+  )
+
+  reply = answer(429, "date: {date}\r\nretry-after: {time.format_http(sent_at + 20s)}")
+  expect waits_after_twice(reply).all(wait => lasts(wait, expected))
+}
+
+test "a Date that can't be read makes a wait until a date at least 30 s, and changes no other" {
+  now = Clock.now()
+  (headers, expected) = each(
+    ("date: junk\r\nretry-after: {time.format_http(now + 40s)}", 40s),
+    ("date: junk\r\nretry-after: {time.format_http(now + 5s)}", 30s),
+    ("date: junk\r\nretry-after: {time.format_http(now + 48h)}", 24h),
+    ("date: junk\r\nretry-after: 5", 5s),
+    ("date: junk\r\nretry-after: {date_in("UTC", now + 40s)}", 30s),
+    ("date: junk", 1s),
+    ("retry-after: {time.format_http(now + 5s)}", 5s),
+  )
+
+  script = [answer(429, headers), middle_chunk(), last_chunk()]
+  (_, requests) = converse(script, attempts: 1, server => server.pull("s", offer))
+  expect lasts(requests[1].at_ms, expected)
+}
+
 test "a wait of more than a day is cut to a day" {
   asked = each("86400", "86401", "99999999999999999999999999", "Fri, 31 Dec 9999 23:59:59 GMT")
   reply = answer(each(429, 500), "retry-after: {asked}")
