@@ -573,3 +573,50 @@ test "whatever the server does, it's never asked too soon" (exchanges: [Exchange
   )
   expect run.result is not none and requests >= 3
 }
+
+// A Date as some server might write it. A garbled one has any byte put in at any place.
+type DateForm = zoned(Zone) | garbled(u8, u8) | cut_short(u8) | rfc_3339
+
+table Zone   | text: Str {
+  gmt        | "GMT"
+  minus_zero | "-0000"
+  plus_zero  | "+0000"
+  utc        | "UTC"
+}
+
+fn DateForm.written(self, moment: Moment) -> List<u8> {
+  date = time.format_http(moment).into_bytes()
+  match self {
+    :zoned(zone) => date_in(zone.text, moment).into_bytes()
+    :garbled(place, byte) => {
+      at = place % (date.size + 1)
+      stray: u8 = if byte is '\r' | '\n' { ' ' } else { byte }  // These would end the header.
+      concat([date[..at], [stray], date[at..]])
+    }
+    :cut_short(place) => copy date[..place % date.size]
+    :rfc_3339 => time.format(moment).into_bytes()
+  }
+}
+
+type SkewSeconds = Int where -100_000 <= it <= 100_000
+type AskedSeconds = Int where 1 <= it <= 90
+
+test "however wrong the server's clock, and however it writes its Date, a wait is never skipped" (
+  skew: SkewSeconds,
+  asked: AskedSeconds,
+  form: DateForm,
+) {
+  sent_at = Clock.now() + Duration.from_seconds(skew)
+  until = time.format_http(sent_at + Duration.from_seconds(asked))
+  head = concat([
+    "HTTP/1.1 429 Status\r\nDate: ",
+    form.written(sent_at),
+    "\r\nRetry-After: {until}\r\n\r\n",
+  ])
+  script = [send_and_close(head), middle_chunk(), last_chunk()]
+  (_, requests) = converse(script, attempts: 1, server => server.pull("s", offer))
+  expect requests[1].at_ms >= 1000 * min(asked, 30)
+  if form is :zoned(_) {
+    expect lasts(requests[1].at_ms, Duration.from_seconds(asked))
+  }
+}
