@@ -11,7 +11,8 @@
    over. A wait of more than a day is cut to a day. A Retry-After that can't be read counts as 30 s,
    and so does an answer that's known to be a 429 or a 503 but whose headers can't be read. Any
    other answer whose headers can't be read asks for no wait, even a 429 whose headers are cut off
-   or ambiguous. README.md says which those are.
+   or ambiguous. README.md says which those are. Beside a Date that can't be read, a wait until a
+   date lasts at least 30 s.
 7. No `peak` or `no_peak` is reported for a window that dips too far, by README.md's rule, and no
    other window is refused for its dip. With `--spike-limit`, that goes by the new readings.
 8. A concentration is only reported above its detection limit, from a rising line that fits. It's
@@ -57,8 +58,9 @@
   answer says `x-should-retry: false`, or after a 429 or 503 whose headers are over 256 KiB. The
   waits double from about 1 s to 30 s.
 - A 200 that gives no length counts as a broken connection if it's empty or its JSON is unfinished.
-- A Retry-After's date is counted from the answer's Date header, or by this machine's clock if
-  there's none. Its seconds may have a fraction, which is rounded up.
+- A Retry-After's seconds may have a fraction, which is rounded up.
+- Only an answer's first Date counts, and its letters may be in any case. An empty one is a Date that
+  can't be read.
 - A malformed answer isn't asked for again. None of a malformed chunk is used, and one malformed
   scan in a sample's list, or an id that's there twice, leaves that whole sample unmeasured.
 - A sample whose scans can't be listed, or that has none, gets a `not_measured` row for each metal.

@@ -56,26 +56,54 @@ const unreadable_wait = 30s
 
 // Returns the longest wait that an answer asks for, whatever its status.
 fn asked_wait(response: Response, now: Moment) -> Duration? {
-  // A date is by the server's clock, which may not agree with ours.
-  server_time = time.parse_http(response.header("date") else "", now) else now
+  sent_at = server_time(response, now)
 
   // `headers.all` would leave out a value that isn't UTF-8.
   response.headers.raw()
     .filter(((name, _)) => name.equals_no_case_ascii("retry-after"))
-    .map(
-      ((_, value)) => time.parse_retry_after(value, server_time, longest_wait) else unreadable_wait
-    )
+    .map(((_, value)) => read_wait(value, sent_at, now))
     .max()
+}
+
+// A date is by the server's clock, which may not agree with ours. If the server's time isn't known,
+// our clock may only lengthen the wait, since it could show that date as already past.
+fn read_wait(retry_after: [u8], sent_at: Moment?, now: Moment) -> Duration {
+  if time.parse_retry_after(retry_after, sent_at, longest_wait) is some(wait) { return wait }
+  by_our_clock = time.parse_retry_after(retry_after, now, longest_wait) else return unreadable_wait
+  max(by_our_clock, unreadable_wait)
+}
+
+// HTTP only allows "GMT", but some servers' libraries write these.
+const gmt_aliases: List<Text> = ["-0000", "+0000", "UTC"]
+
+// Returns the time in an answer's Date, or none if that can't be read. With no Date, it's `now`.
+fn server_time(response: Response, now: Moment) -> Moment? {
+  claim if response.headers.bytes("date") is some(date) {
+    if time.parse_http(date, now) is some(moment) { result == moment }
+  } else {
+    result == now
+  }
+
+  // `header` would take a Date that isn't UTF-8 for none at all.
+  date = response.headers.bytes("date") else return now
+  if time.parse_http(date, now) is some(moment) { return moment }
+  zone = try gmt_aliases.first_where(alias => date.ends_with_no_case_ascii(alias))
+  time.parse_http(concat([date[..date.size - zone.size], "GMT"]), now)
 }
 
 // Whether a pause covers every Retry-After in the answer, or a day if that's shorter. 30 s stand in
 // for one that can't be read, and for any that a 429 or a 503 may have in headers that can't be.
+// Beside a Date that can't be read, a date is covered for 30 s, and by our clock too.
 spec fn is_long_enough(pause: Duration, answer: SendResult, now: Moment) -> Bool {
   if answer is :response(response) {
-    sent_at = time.parse_http(response.header("date") else "", now) else now
+    sent_at = server_time(response, now)
     every field in response.headers.raw() {
       if field.0.equals_no_case_ascii("retry-after") {
-        pause >= (time.parse_retry_after(field.1, sent_at, 24h) else 30s)
+        if time.parse_retry_after(field.1, sent_at, 24h) is some(wait) {
+          pause >= wait
+        } else {
+          pause >= 30s and pause >= (time.parse_retry_after(field.1, now, 24h) else 0s)
+        }
       }
     }
   } else {
