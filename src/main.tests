@@ -425,6 +425,14 @@ test "a windows file that's missing or has an overlap is refused before anything
   })
 }
 
+test "a window's ends may have exponents, but the windows still can't overlap" {
+  with_tool(() => {
+    write_file("w.csv", "metal,from_mv,to_mv\nlead,-5e2,-4.40E+02\ncadmium,-8E2,-500\n")
+    outcome = run_command("w.csv s")
+    expect outcome.exit_code == 2 and outcome.stdout == "" and outcome.stderr.contains("overlap")
+  })
+}
+
 test "a wrong command line is refused" {
   with_tool(() => {
     arguments = each("w.csv", "w.csv ''", "--interval 0s w.csv weir", "--attempts 0 w.csv weir")
@@ -958,6 +966,42 @@ test "the detection limit follows only the blanks' own dilution" {
       mill,lead,found,20.000,3.000,2.000,1.0000,6,0,
 
       """
+  })
+}
+
+test "a dilution may have an exponent, but still has its range" {
+  plan = """
+    site,metal,sample,added_ug_l,dilution
+    one,lead,b,blank,1e0
+    one,lead,w0,0,1e0
+    one,lead,w1,1,1e0
+    one,lead,w2,2,1e0
+    ten,lead,b,blank,1e1
+    ten,lead,w0,0,1E1
+    ten,lead,w1,10,1e+1
+    ten,lead,w2,20,10
+    most,lead,b,blank,1.00E+03
+    most,lead,w0,0,1.00E+03
+    most,lead,w1,1e3,1.00E+03
+    most,lead,w2,2.00E+03,1.00E+03
+    """
+
+  saved = lead_rows("b", [1, 2, 3])
+    + lead_rows("w0", [22])
+    + lead_rows("w1", [32])
+    + lead_rows("w2", [42])
+  offline(() => {
+    outcome = quantified(plan, [("report.csv", saved.join("\n"))])
+    expect outcome.exit_code == 0
+    expect outcome.stdout == results_header + """
+      one,lead,found,2.000,0.300,0.200,1.0000,6,0,
+      ten,lead,found,20.000,3.000,2.000,1.0000,6,0,
+      most,lead,found,2000.000,300.000,200.000,1.0000,6,0,
+
+      """
+
+    expect quantified("{plan}\nw,lead,w2,2,1.001e3", [("report.csv", saved.join("\n"))])
+      == refused("plan.csv: dilution: must be from 1 to 1000, on line 14")
   })
 }
 

@@ -56,6 +56,7 @@ test "a bad value is refused, with its column and line" {
     ("dilution", "weir,lead,w,0,0.999"),
     ("dilution", "weir,lead,w,0,1.0005"),
     ("dilution", "weir,lead,w,0,1000.001"),
+    ("dilution", "weir,lead,w,0,1.0005e0"),
     ("dilution", "weir,lead,w,0,twice"),
   )
 
