@@ -72,7 +72,8 @@
   Pulling's options are accepted with it, and change nothing.
 - Spaces around a plan's cells are dropped, as in the windows file. Sites and samples are otherwise
   matched exactly, including their case. A row of only commas has an empty site, and is refused.
-- A plan's numbers go by their value, so 1, 1.0000 and 1e0 are the same amount.
+- A plan's numbers go by their value, so 1, 1.0000 and 1e0 are the same amount or dilution. An
+  exponent has up to three digits, there and in the windows file.
 - A report needs all ten of its columns, in any order. One with no rows is accepted, but an empty
   file isn't.
 - Every row of a report needs a known finding, and every `peak` a height with at most three

@@ -1,6 +1,6 @@
 // The chemist's plan, which says what each sample is: a blank, or a site's water with an addition.
 import csv
-import ./tables { BadLine }
+import ./tables { BadLine, Number }
 import ./windows { Metal }
 
 // What was added to each litre of the water.
@@ -8,7 +8,7 @@ pub type Micrograms = Decimal(3)
 pub type Amount = Micrograms where 0 <= it <= 1_000_000
 
 pub type Factor = Decimal(3)
-pub type Dilution = Factor where 1 <= it <= 1000, "must be from 1 to 1000"
+pub type Dilution = Factor where 1 <= it <= 1000
 
 pub type Role = blank | added(Amount)
 
@@ -54,13 +54,14 @@ pub fn Plan.new(entries: [Entry]) -> Plan {
 }
 
 type Name = Text where not it.is_empty(), "can't be empty"
+type DilutionCell = Number<Factor> where Dilution.of(it.value) is not none, "must be from 1 to 1000"
 
 data Cells is csv.Csv {
   site: Name,
   metal: Metal,
   sample: Name,
   added_ug_l: Text,
-  dilution: Dilution?,
+  dilution: DilutionCell?,
 }
 
 // Reads CSV with the columns site, metal, sample, added_ug_l and perhaps dilution.
@@ -79,7 +80,7 @@ pub fn parse(contents: [u8]) -> Plan {
       metal: cells.metal,
       sample: cells.sample,
       role,
-      dilution: cells.dilution else 1,
+      dilution: cells.dilution?.value else 1,
     })
   })
 

@@ -1,4 +1,4 @@
-// What the readers of plans and of saved reports share.
+// What the readers of windows, plans and saved reports share.
 import csv
 
 pub data BadLine { line: Int, problem: Text }
@@ -6,6 +6,19 @@ pub data BadLine { line: Int, problem: Text }
 // It's worded like the csv package's own failures.
 pub BadLine is Shown {
   fn text(self) -> Text { "{@problem}, on line {@line}" }
+}
+
+// A cell with a number in it. A bare Decimal field would refuse 1e3 and a spreadsheet's 1.00E+03.
+pub data Number<D> { value: D }
+
+pub Number<D: Decimal> is Shown {
+  fn text(self) -> Text { @value.text() }
+}
+
+pub Number<D: Decimal> is FromText {
+  misfit = "must be a number with at most 3 decimal places"
+
+  fn read(text: Str) -> Number<D>? { Number { value: try D.read(text) } }
 }
 
 // Calls `handle` with each row of a CSV file, and the line that it starts on. The file needs all of

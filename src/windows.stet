@@ -1,14 +1,12 @@
 // The chemist's potential windows, which say where to look for each metal.
 import csv
-import ./units { Potential }
+import ./tables { Number }
+import ./units { Millivolts, Potential }
 
 pub type Metal = zinc | cadmium | lead | copper
 
 // A window includes both of its ends.
-pub data Window { metal: Metal, low: Potential, high: Potential }
-  where low < high, "from_mv must be below to_mv"
-
-pub Window is csv.Csv { low as "from_mv", high as "to_mv" }
+pub data Window { metal: Metal, low: Potential, high: Potential } where low < high
 
 pub type Windows { pub readonly all: List<Window> }
   // There's at least one window, and at most one for each metal.
@@ -68,7 +66,18 @@ pub fn Windows.new(windows: [Window]) -> Windows {
   Windows { all: copy windows }
 }
 
+type EndCell = Number<Millivolts>
+  where Potential.of(it.value) is not none, "must be -10000 to 10000"
+
+data Cells is csv.Csv { metal: Metal, from_mv: EndCell, to_mv: EndCell }
+  where from_mv.value < to_mv.value, "from_mv must be below to_mv"
+
 // Reads CSV with the columns metal, from_mv and to_mv.
 pub fn parse(text: Str) -> Windows {
-  Windows(csv.decode<Window>(text, ',', csv.RecordOptions { trim_cells: true }))
+  rows = csv.decode<Cells>(text, ',', csv.RecordOptions { trim_cells: true })
+  Windows(rows.map(row => Window {
+    metal: row.metal,
+    low: row.from_mv.value,
+    high: row.to_mv.value,
+  }))
 }

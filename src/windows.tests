@@ -46,5 +46,5 @@ test "an end with an exponent still has its range and its three decimals" {
 test "a spreadsheet's empty row is skipped, but an empty end isn't" {
   expect problem("lead,-500,-440\n,,") == "accepted"
   expect problem("lead,,-440")
-    == "from_mv: is empty, but must be a number with at most 3 decimal places, on line 2"
+    == "from_mv: must be a number with at most 3 decimal places, on line 2"
 }
