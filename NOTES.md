@@ -55,8 +55,10 @@
 - A gap outside every window is still reported, and still makes the exit code 1.
 - A request is tried again after a 408, 429, 500, 502, 503 or 504, a broken connection, or 10 s
   without a whole answer, and after a 507 that asks for a wait that can be read. It isn't if the
-  answer says `x-should-retry: false`, or after a 429 or 503 whose headers are over 256 KiB. The
-  waits double from about 1 s to 30 s.
+  answer says `x-should-retry: false`, or after a 429 or 503 whose headers are over 256 KiB or
+  number more than 1,024. The waits double from about 1 s to 30 s.
+- A 507 isn't tried again if its wait is 0, or is until a date that's past by this machine's clock,
+  whatever its Date says. The next request is still held back as for any other answer.
 - A 200 that gives no length counts as a broken connection if it's empty or its JSON is unfinished.
 - A Retry-After's seconds may have a fraction, which is rounded up.
 - Only an answer's first Date counts, and its letters may be in any case. An empty one is a Date that
@@ -70,8 +72,10 @@
   more (up to 1 s) is left for it to arrive.
 - `quantify` is the command only in the windows file's place, so a sample may have that name.
   Pulling's options are accepted with it, and change nothing.
-- Spaces around a plan's cells are dropped, as in the windows file. Sites and samples are otherwise
-  matched exactly, including their case. A row of only commas has an empty site, and is refused.
+- Spaces at either end of a cell are dropped, in a plan and in the windows file. But a space outside
+  a cell's quotes, as in `lead, "weir, left bank"`, makes the file malformed.
+- Sites and samples are otherwise matched exactly, including their case. A plan's row of only commas
+  has an empty site, and is refused.
 - A plan's numbers go by their value, so 1, 1.0000 and 1e0 are the same amount or dilution. An
   exponent has up to three digits, there and in the windows file.
 - A report needs all ten of its columns, in any order. One with no rows is accepted, but an empty

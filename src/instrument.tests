@@ -72,6 +72,17 @@ test "a listing with an impossible sweep is malformed" {
   _ = converse([ok(listing)], server => { expect server.list_scans("s") fails Loss.malformed })
 }
 
+test "chunk_points may be 20,000,001, and no more" {
+  listing = `{"scans": [{"id": "a", "chunk_points": SIZE, "sweep": {"start_mv": -500, "step_mv": 10, "points": 5}}]}`
+  _ = converse(
+    [ok(listing.replace("SIZE", "20000001")), ok(listing.replace("SIZE", "20000002"))],
+    server => {
+      expect server.list_scans("s").size == 1
+      expect server.list_scans("s") fails Loss.malformed
+    },
+  )
+}
+
 test "a listing is malformed if an id could run as a formula or control the terminal" {
   id = json.quote(each("", "=1+1", "-A1", "a;=1", "a\u{1b}[2J"))
   shape = `"chunk_points": 2, "sweep": {"start_mv": -500, "step_mv": 10, "points": 5}`
@@ -473,6 +484,26 @@ test "a 429 or 503 whose headers are cut off or ambiguous is a broken connection
   reply = answer(each(429, 503), "retry-after: 3", rest)
   expect middle_after([reply, reply, reply]) == both_lost(:no_answer)
   expect lasts(waits([first_chunk(), reply, last_chunk()], attempts: 1)[1], 200ms)
+}
+
+test "a Transfer-Encoding other than chunked is a broken connection, even in a 429" {
+  headers = "retry-after: 3\r\ntransfer-encoding: {each("identity", "gzip, chunked")}"
+  reply = answer(each(200, 429), headers, "\r\n0\r\n\r\n")
+  expect middle_after([reply, reply, reply]) == both_lost(:no_answer)
+  expect lasts(waits([first_chunk(), reply, last_chunk()], attempts: 1)[1], 200ms)
+}
+
+test "an answer may have 1,024 headers, and no more" {
+  // The Retry-After and the length are two of them.
+  (count, expected) = each((1024, 45s), (1025, 30s))
+  reply = answer(429, "{"x-padding: a\r\n".repeat(count - 2)}retry-after: 45")
+  expect lasts(waits([first_chunk(), reply, last_chunk()], attempts: 1)[1], expected)
+}
+
+test "a 507 from a server whose clock is slow isn't tried again, but its wait is kept" {
+  sent_at = Clock.now() - 1h
+  dates = "date: {time.format_http(sent_at)}\r\nretry-after: {time.format_http(sent_at + 20s)}"
+  expect lasts(waits([first_chunk(), answer(507, dates), last_chunk()])[1], 20s)
 }
 
 test "a 503 with no Retry-After asks for no wait" {

@@ -69,6 +69,12 @@ test "malformed CSV is refused, with its line" {
   expect problem("{header}weir,lead,b,blank,\n{row}\n").ends_with(", on line 3")
 }
 
+test "spaces are dropped inside a cell's quotes, but refused outside them" {
+  expect parse("{header}\" weir, left \",lead,w,0,\n").entries[0].site == "weir, left"
+  site = each(` "weir"`, `"weir" `)
+  expect problem("{header}{site},lead,w,0,\n").contains(", on line 2")
+}
+
 test "a sample may serve other sites and metals, but not the same ones twice" {
   rows = "weir,lead,b,blank,\nweir,zinc,b,blank,\nmill,lead,b,0,\n"
   expect problem(header + rows) == "accepted"
