@@ -10,6 +10,7 @@ import settings
 import system
 import ./heights { Heights, Measurement }
 import ./instrument { Instrument }
+import ./method { Method }
 import ./pace
 import ./peaks { DipLimit }
 import ./plans { Plan }
@@ -67,27 +68,19 @@ fn connect(options: Options) -> Instrument {
 }
 
 // Returns how many of the batch's rows are shortfalls.
-fn pull_batch(
-  server: Instrument,
-  samples: [Sample],
-  chosen: Windows,
-  dip_limit: DipLimit,
-  spike_limit: SpikeLimit?,
-) -> Int {
+fn pull_batch(server: Instrument, samples: [Sample], method: Method) -> Int {
   claim if succeeds {
-    every sample in samples {
-      pull_sample(_, sample, chosen, dip_limit, spike_limit) returned _
-    }
+    every sample in samples { pull_sample(_, sample, method) returned _ }
   }
 
-  claim before pull_sample(_, _, _, dip, spike) { dip == dip_limit and spike == spike_limit }
+  claim before pull_sample(_, _, used) { used == method }
   claim if succeeds { result >= 0 and (result == 0) == is_complete() }
 
   var shortfalls = 0
   for sample in samples {
     invariant shortfalls >= 0 and (shortfalls == 0) == is_complete()
 
-    shortfalls += pull_sample(server, sample, chosen, dip_limit, spike_limit)
+    shortfalls += pull_sample(server, sample, method)
   }
 
   shortfalls
@@ -95,13 +88,7 @@ fn pull_batch(
 
 // Prints each scan's rows as soon as it's pulled, so that a run that's stopped keeps its results.
 // Returns how many of the rows are shortfalls.
-fn pull_sample(
-  server: Instrument,
-  sample: Str,
-  chosen: Windows,
-  dip_limit: DipLimit,
-  spike_limit: SpikeLimit?,
-) -> Int {
+fn pull_sample(server: Instrument, sample: Str, method: Method) -> Int {
   // Every scan that's listed is pulled, and a sample with none to pull is still reported.
   claim if succeeds {
     Instrument.list_scans(_, sample) called
@@ -115,36 +102,35 @@ fn pull_sample(
   }
 
   claim if succeeds {
-    Instrument.pull called or report.unscanned_rows(sample, _, chosen) called
+    Instrument.pull called or report.unscanned_rows(sample, _, method.windows) called
   }
 
   // Every scan that's pulled gets its rows, and all rows are printed.
   claim if succeeds {
     after Instrument.pull(_, _, offer) returned scan {
-      report.scan_rows(sample, offer.id, scan, chosen, dip_limit, spike_limit) called
+      report.scan_rows(sample, offer.id, scan, method) called
     }
   }
 
   claim if succeeds {
-    (after report.scan_rows(_, _, _, _, _, _) returned rows { print_rows(rows) returned _ })
+    (after report.scan_rows(_, _, _, _) returned rows { print_rows(rows) returned _ })
       and after report.unscanned_rows(_, _, _) returned rows { print_rows(rows) returned _ }
   }
 
   // No other rows are printed.
   claim before print_rows(rows) {
-    (any report.scan_rows(_, _, _, _, dip, spike) returned made {
-      made == rows and dip == dip_limit and spike == spike_limit
-    }) or any report.unscanned_rows(_, _, _) returned made { made == rows }
+    (any report.scan_rows(_, _, _, used) returned made { made == rows and used == method })
+      or any report.unscanned_rows(_, _, _) returned made { made == rows }
   }
 
   claim if succeeds { result >= 0 and (result == 0) == is_complete() }
 
   offers = server.list_scans(sample) catch loss {
-    return print_rows(report.unscanned_rows(sample, loss, chosen))
+    return print_rows(report.unscanned_rows(sample, loss, method.windows))
   }
 
   if offers.is_empty() {
-    return print_rows(report.unscanned_rows(sample, none, chosen))
+    return print_rows(report.unscanned_rows(sample, none, method.windows))
   }
 
   var shortfalls = 0
@@ -158,9 +144,7 @@ fn pull_sample(
     }
 
     scan = server.pull(sample, offer)
-    shortfalls += print_rows(
-      report.scan_rows(sample, offer.id, scan, chosen, dip_limit, spike_limit)
-    )
+    shortfalls += print_rows(report.scan_rows(sample, offer.id, scan, method))
   }
 
   shortfalls
@@ -191,20 +175,25 @@ fn print(text: Str) {
 
 fn pull(options: Options) {
   // A run only succeeds if the whole batch was reported, and nothing was missing.
-  claim if succeeds { pull_batch(_, options.samples, _, _, _) returned 0 }
-  claim before pull_batch(_, samples, _, dip_limit, spike_limit) {
+  claim if succeeds { pull_batch(_, options.samples, _) returned 0 }
+  claim before pull_batch(_, samples, method) {
     samples == options.samples
-      and dip_limit == options.dip_limit
-      and spike_limit == options.spike_limit
+      and method.dip_limit == options.dip_limit
+      and method.spike_limit == options.spike_limit
   }
 
   windows_file = options.windows else panic("a command line with no command has a windows file")
-  chosen = read_windows(windows_file.path())
+  method = Method {
+    windows: read_windows(windows_file.path()),
+    dip_limit: options.dip_limit,
+    spike_limit: options.spike_limit,
+  }
+
   server = connect(options)
 
   print(report.header())
   shortfalls = with pace.Turns = pace.turns(options.interval) {
-    pull_batch(server, options.samples, chosen, options.dip_limit, options.spike_limit)
+    pull_batch(server, options.samples, method)
   }
 
   if shortfalls > 0 {

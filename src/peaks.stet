@@ -3,6 +3,7 @@ import ./peak_rules {
   has_baseline, has_gap, has_peak, is_measurable, is_scanned, is_true_dip, is_true_peak,
 }
 import ./scans { Scan }
+import ./spikes { SpikeLimit }
 import ./units { Area, Current, Nanoamps, Potential }
 import ./windows { Window }
 
@@ -16,7 +17,9 @@ pub data Peak {
 }
 
 pub type Outcome = peak(Peak) | no_peak | not_measured(Obstacle)
-pub type Obstacle = outside_scan | gap | too_few_readings | dip(Nanoamps)
+
+// Why a window can't be measured. If several apply, the first in this list is given.
+pub type Obstacle = outside_scan | gap | too_few_readings | dip(Nanoamps) | doubtful_end
 
 // A baseline takes a reading at each end, and a peak needs one between them.
 const min_readings = 3
@@ -24,7 +27,14 @@ const min_readings = 3
 // How far the readings may dip below the baseline, whatever the peak's height. It allows for noise.
 pub type DipLimit = Nanoamps where 0 <= it <= 200_000_000, "must be from 0 to 200000000"
 
-pub fn measure(scan: Scan, window: Window, dip_limit: DipLimit) -> Outcome {
+// Every window gets its finding here. If there's a `spike_limit`, `scan` has had its spikes
+// replaced.
+pub fn measure(
+  scan: Scan,
+  window: Window,
+  dip_limit: DipLimit,
+  spike_limit: SpikeLimit?,
+) -> Outcome {
   // A peak is made only of data that was fetched.
   claim if result is :peak(peak) {
     is_scanned(scan.sweep, peak.low, peak.high) and not has_gap(scan, peak.low, peak.high)
@@ -47,8 +57,13 @@ pub fn measure(scan: Scan, window: Window, dip_limit: DipLimit) -> Outcome {
     == (has_baseline(scan, window) and peak_rules.dips_too_far(scan, window, dip_limit.units))
   claim if result is :not_measured(:dip(dip)) { is_true_dip(scan, window, dip.units) }
 
+  // A doubtful end is the last obstacle of all.
+  spec is_otherwise_fit = is_measurable(scan, window, dip_limit.units)
+  spec is_doubtful = spike_limit is some(limit) and spikes.has_low_end(scan, window, limit)
+  claim (result is :not_measured(:doubtful_end)) == (is_otherwise_fit and is_doubtful)
+
   // Any other window with enough readings is measured, by README.md's rules.
-  claim (result is :not_measured(_)) == not is_measurable(scan, window, dip_limit.units)
+  claim (result is :not_measured(_)) == (not is_otherwise_fit or is_doubtful)
   claim if result is :no_peak { not has_peak(scan, window) }
   claim if result is :peak(peak) { is_true_peak(scan, window, peak) }
 
@@ -91,6 +106,9 @@ pub fn measure(scan: Scan, window: Window, dip_limit: DipLimit) -> Outcome {
   }
 
   if excessive_dip(heights, dip_limit) is some(dip) { return :not_measured(:dip(dip)) }
+  if spike_limit is some(limit) and spikes.may_end_on_spike(scan, window, limit) {
+    return :not_measured(:doubtful_end)
+  }
 
   hump = tallest_hump(heights) else return :no_peak
 

@@ -21,8 +21,9 @@ fn measured(
   low: Potential,
   high: Potential,
   dip_limit: DipLimit = 3,
+  spike_limit: SpikeLimit? = none,
 ) -> Outcome {
-  measure(scan_of(currents), Window { metal: :lead, low, high }, dip_limit)
+  measure(scan_of(currents), Window { metal: :lead, low, high }, dip_limit, spike_limit)
 }
 
 // No dip is deeper than this.
@@ -74,8 +75,12 @@ test "the widest and tallest peak doesn't overflow" {
   var readings = List.filled(sweep.points, Reading.fetched(100_000_000))
   readings[0] = :fetched(-100_000_000)
   readings[20_000] = :fetched(-100_000_000)
-  expect measure(Scan { sweep, readings }, Window { metal: :lead, low: -10_000, high: 10_000 }, 0)
-    is :peak(Peak { height: 200_000_000, area: 3_999_800_000_000, .. })
+  expect measure(
+    Scan { sweep, readings },
+    Window { metal: :lead, low: -10_000, high: 10_000 },
+    0,
+    none,
+  ) is :peak(Peak { height: 200_000_000, area: 3_999_800_000_000, .. })
 }
 
 test "a baseline that's halfway between two values is rounded toward its last reading" {
@@ -106,6 +111,15 @@ test "a dip is measured from the rounded baseline, and only inside the window" {
 test "the other obstacles come before a dip" {
   expect measured([0, -90, 0, 0], -500, -469) == :not_measured(:outside_scan)
   expect measured([0, -90, none, 0], -500, -470) == :not_measured(:gap)
+}
+
+test "a doubtful end is the last obstacle, and only counts if there's a spike limit" {
+  expect measured([-40, 0, 0, 0], -500, -470) is :peak(_)
+  expect measured([-40, 0, 0, 0], -500, -470, spike_limit: 5) == :not_measured(:doubtful_end)
+  expect measured([-40, 0, -90, 0], -500, -470, spike_limit: 5) is :not_measured(:dip(_))
+  expect measured([-40, 0, 0, 0], -500, -490, spike_limit: 5) == :not_measured(:too_few_readings)
+  expect measured([-40, 0, none, 0], -500, -470, spike_limit: 5) == :not_measured(:gap)
+  expect measured([-40, 0, 0, 0], -500, -469, spike_limit: 5) == :not_measured(:outside_scan)
 }
 
 test "the deepest dip doesn't overflow" {
@@ -172,7 +186,7 @@ fn expect_agreement(sweep: Sweep, currents: [Current?], low: Potential, high: Po
 
   // Most drawn scans dip, so it takes the highest limit to have their peaks compared too.
   for dip_limit in [DipLimit(0), 3, any_dip] {
-    expect measure(scan, window, dip_limit) == model(sweep, currents, window, dip_limit)
+    expect measure(scan, window, dip_limit, none) == model(sweep, currents, window, dip_limit)
   }
 }
 
@@ -243,19 +257,19 @@ const lead_window = Window { metal: :lead, low: -555, high: -320 }
 
 test "a peak that has drifted over its window's edge isn't measured" {
   top_mv = each(-520, -550, -558)
-  expect measure(scan_by(mv => 120.0 * bell(mv, top_mv)), lead_window, 3) is :not_measured(_)
+  expect measure(scan_by(mv => 120.0 * bell(mv, top_mv)), lead_window, 3, none) is :not_measured(_)
 }
 
 test "a peak on a curved background isn't measured" {
   scan = scan_by(mv => 20.0 * bell(mv, -1050) + 16.0 * ((mv + 1050.0) / 150.0).powi(2))
-  expect measure(scan, Window { metal: :zinc, low: -1200, high: -900 }, 3) is :not_measured(_)
+  expect measure(scan, Window { metal: :zinc, low: -1200, high: -900 }, 3, none) is :not_measured(_)
 }
 
 // This is about the harm, and knows nothing of dips.
 test "wherever a tall peak lies in its window, it reads nearly right or isn't measured" {
   (height, slope) = (each(60.0, 120.0, 5000.0), each(-0.3, 0.0, 0.1))
   for top_mv in -555..=-320 {
-    match measure(scan_by(mv => height * bell(mv, top_mv) + slope * mv), lead_window, 3) {
+    match measure(scan_by(mv => height * bell(mv, top_mv) + slope * mv), lead_window, 3, none) {
       :peak(peak) => { expect 0.9 * height <= F64(peak.height) <= height + 0.001 }
       outcome => {
         expect outcome is :not_measured(_) and not (-500 <= top_mv <= -375)

@@ -1,9 +1,10 @@
 // The report, which is CSV with a row for each gap and for each metal in each scan.
 import csv
+import ./method { Assessment, Method }
 import ./peak_rules
 import ./peaks { DipLimit, Obstacle, Peak }
 import ./scans { Loss, Scan, ScanId, position }
-import ./spikes { SpikeLimit }
+import ./spikes
 import ./units { Area, Nanoamps, Potential }
 import ./windows { Metal, Window, Windows }
 
@@ -32,36 +33,31 @@ pub fn Row.is_shortfall(self) -> Bool {
   }
 }
 
-pub fn scan_rows(
-  sample: Str,
-  scan_id: ScanId,
-  scan: Scan,
-  windows: Windows,
-  dip_limit: DipLimit,
-  spike_limit: SpikeLimit? = none,
-) -> List<Row> {
+pub fn scan_rows(sample: Str, scan_id: ScanId, scan: Scan, method: Method) -> List<Row> {
   claim every row in result { row.sample == sample and row.scan == scan_id }
 
   // The rows end with one for each window, in order, and all the others are for gaps.
-  spec gap_count = result.size - windows.all.size
+  spec gap_count = result.size - method.windows.all.size
   claim gap_count >= 0
-  claim every index, window in windows.all {
-    row = result[gap_count + index]
-    if spike_limit is some(limit) {
-      cleaned = spikes.replaced(scan, limit)
-      if peak_rules.is_measurable(cleaned, window, dip_limit.units)
-          and spikes.has_low_end(cleaned, window, limit) {
-        row.finding == :not_measured and is_bare_row_for(row, window) and row.reason == doubtful_end
-      } else {
-        is_true_metal_row(row, cleaned, window, dip_limit)
-          and tells_of_spikes(row, spikes.true_count(scan, window, limit))
-      }
-    } else {
-      is_true_metal_row(row, scan, window, dip_limit) and tells_of_spikes(row, 0)
-    }
+  claim every index, window in method.windows.all {
+    is_true_window_row(result[gap_count + index], scan, window, method)
   }
 
-  // Replacing spikes never lets a peak span a gap in what was fetched.
+  // The rules about a peak hold of the row that reports it, and no other row has a measurement.
+  claim every index, window in method.windows.all {
+    row = result[gap_count + index]
+    row.metal == window.metal
+      and if row.finding == :peak {
+        row.potential_mv is some(top)
+          and window.low <= row.from_mv < top < row.to_mv <= window.high
+          and row.area_na_mv is some(area)
+          and area > 0
+      } else {
+        has_no_measurement(row)
+      }
+  }
+
+  // No peak spans a gap in what was fetched, even if spikes were replaced.
   claim every row in result {
     if row.finding == :peak { not peak_rules.has_gap(scan, row.from_mv, row.to_mv) }
   }
@@ -82,7 +78,7 @@ pub fn scan_rows(
   }
 
   // No metal is left out, or has two rows.
-  claim every window in windows.all { result.count(row => row.metal == window.metal) == 1 }
+  claim every window in method.windows.all { result.count(row => row.metal == window.metal) == 1 }
 
   // A scan that lost anything can't pass for a complete one.
   claim if scan.readings.any(reading => reading is :lost(_)) {
@@ -104,43 +100,12 @@ pub fn scan_rows(
       and position(scan.sweep, gap.last) == gap_rows[index].to_mv.units
   }
 
-  metal_rows = if spike_limit is some(limit) {
-    cleaned = spikes.replaced(scan, limit)
-    windows.all.map(window => {
-      row = metal_row(sample, scan_id, cleaned, window, dip_limit)
-      if row.is_shortfall() { return row }
-      if spikes.may_end_on_spike(cleaned, window, limit) {
-        return Row { ..window_row(sample, window), scan: scan_id, reason: doubtful_end }
-      }
-
-      Row { ..row, reason: explain_spikes(spikes.count_in(scan, window, limit)) }
-    })
-  } else {
-    windows.all.map(window => metal_row(sample, scan_id, scan, window, dip_limit))
-  }
-
-  gap_rows + metal_rows
+  gap_rows + method.assess(scan).map(assessment => metal_row(sample, scan_id, scan, assessment))
 }
 
-fn metal_row(sample: Str, scan_id: ScanId, scan: Scan, window: Window, dip_limit: DipLimit) -> Row {
-  // The rules about a peak hold of the row that reports it, and no other row has a measurement.
-  claim result.metal == window.metal
-  claim if result.finding == :peak {
-    result.potential_mv is some(top)
-      and window.low <= result.from_mv < top < result.to_mv <= window.high
-      and not peak_rules.has_gap(scan, result.from_mv, result.to_mv)
-      and result.area_na_mv is some(area)
-      and area > 0
-  } else {
-    result.potential_mv is none and result.height_na is none and result.area_na_mv is none
-  }
-
-  claim result.sample == sample
-    and result.scan == scan_id
-    and is_true_metal_row(result, scan, window, dip_limit)
-
-  row = Row { ..window_row(sample, window), scan: scan_id }
-  match peaks.measure(scan, window, dip_limit) {
+fn metal_row(sample: Str, scan_id: ScanId, scan: Scan, assessment: Assessment) -> Row {
+  row = Row { ..window_row(sample, assessment.window), scan: scan_id }
+  match assessment.outcome {
     :peak(peak) => Row {
       ..row,
       finding: :peak,
@@ -149,8 +114,9 @@ fn metal_row(sample: Str, scan_id: ScanId, scan: Scan, window: Window, dip_limit
       area_na_mv: peak.area,
       from_mv: peak.low,
       to_mv: peak.high,
+      reason: explain_spikes(assessment.spikes_replaced),
     }
-    :no_peak => Row { ..row, finding: :no_peak }
+    :no_peak => Row { ..row, finding: :no_peak, reason: explain_spikes(assessment.spikes_replaced) }
     :not_measured(obstacle) => Row { ..row, reason: explain_obstacle(obstacle, scan) }
   }
 }
@@ -191,10 +157,9 @@ fn explain_obstacle(obstacle: Obstacle, scan: Scan) -> Text {
     :outside_scan => "the scan only covers {scan.sweep.start} to {scan.sweep.end()} mV"
     :too_few_readings => "the window has too few readings"
     :dip(dip) => "the readings dip {dip} nA below the baseline"
+    :doubtful_end => "the window may end on a spike"
   }
 }
-
-const doubtful_end = "the window may end on a spike"
 
 fn explain_spikes(count: Size) -> Text? {
   claim (result is none) == (count == 0)
@@ -256,6 +221,23 @@ spec fn is_bare_row_for(row: Row, window: Window) -> Bool {
     and row.from_mv == window.low
     and row.to_mv == window.high
     and has_no_measurement(row)
+}
+
+// `scan` is as it was fetched.
+spec fn is_true_window_row(row: Row, scan: Scan, window: Window, method: Method) -> Bool {
+  limit = method.spike_limit
+    else return is_true_metal_row(row, scan, window, method.dip_limit) and tells_of_spikes(row, 0)
+
+  cleaned = spikes.replaced(scan, limit)
+  if peak_rules.is_measurable(cleaned, window, method.dip_limit.units)
+      and spikes.has_low_end(cleaned, window, limit) {
+    row.finding == :not_measured
+      and is_bare_row_for(row, window)
+      and row.reason == "the window may end on a spike"
+  } else {
+    is_true_metal_row(row, cleaned, window, method.dip_limit)
+      and tells_of_spikes(row, spikes.true_count(scan, window, limit))
+  }
 }
 
 spec fn tells_of_spikes(row: Row, count: Int) -> Bool {

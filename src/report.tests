@@ -1,7 +1,18 @@
 import ./scans { Reading, Sweep }
+import ./spikes { SpikeLimit }
 import ./units { Current }
 
 fn windows_of(rows: Str) -> Windows { windows.parse("metal,from_mv,to_mv\n{rows}") }
+
+fn rows_of(
+  fetched: Scan,
+  chosen: Windows,
+  dip_limit: DipLimit,
+  spike_limit: SpikeLimit? = none,
+  sample: Str = "weir",
+) -> List<Row> {
+  scan_rows(sample, "1", fetched, Method { windows: chosen, dip_limit, spike_limit })
+}
 
 const scan = Scan {
   sweep: Sweep { start: -50, step: 10, points: 9 },
@@ -20,7 +31,7 @@ const scan = Scan {
 
 test "a scan's gaps come first, and then each metal in the windows' order" {
   chosen = windows_of("copper,40,90\nzinc,-50,-25\ncadmium,-20,0\nlead,10,30")
-  rows = scan_rows("weir", "1", scan, chosen, 3)
+  rows = rows_of(scan, chosen, 3)
   expect header() + encode(rows) == """
     sample,scan,metal,finding,potential_mv,height_na,area_na_mv,from_mv,to_mv,reason
     weir,1,,gap,,,,-10.000,0.000,still throttled at the last attempt
@@ -45,7 +56,7 @@ test "a sample without scans has a row for each metal" {
 }
 
 test "a sample's name can't break its row" {
-  expect encode(scan_rows("weir, left", "1", scan, windows_of("lead,10,30"), 3))
+  expect encode(rows_of(scan, windows_of("lead,10,30"), 3, sample: "weir, left"))
     .ends_with("\"weir, left\",1,lead,no_peak,,,,10.000,30.000,\n")
 }
 
@@ -72,7 +83,7 @@ test "gaps at both ends of a sweep, and side by side, have their exact potential
     ],
   }
 
-  expect encode(scan_rows("weir", "1", ragged, windows_of("lead,-5,2.321"), 3)) == """
+  expect encode(rows_of(ragged, windows_of("lead,-5,2.321"), 3)) == """
     weir,1,,gap,,,,-5.001,-5.001,missing on the server
     weir,1,,gap,,,,2.322,4.763,the server's answer was malformed
     weir,1,,gap,,,,7.204,7.204,no answer from the server
@@ -92,8 +103,8 @@ test "the CSV reads back as the same rows" (
   }
 
   chosen = windows_of("zinc,-10.007,-2\nlead,-1,9.521\ncopper,10,20")
-  rows =
-    scan_rows("s{name}", "1", any_scan, chosen, dip_limit) + unscanned_rows("s{name}", none, chosen)
+  rows = rows_of(any_scan, chosen, dip_limit, sample: "s{name}")
+    + unscanned_rows("s{name}", none, chosen)
   expect csv.decode<Row>(header() + encode(rows), ',') == rows
 }
 
@@ -104,7 +115,7 @@ test "a dip is given as the reason, and costs only its own metal" {
   }
 
   chosen = windows_of("zinc,-50,-30\nlead,-20,0")
-  expect encode(scan_rows("weir", "1", dipping, chosen, 3)) == """
+  expect encode(rows_of(dipping, chosen, 3)) == """
     weir,1,zinc,not_measured,,,,-50.000,-30.000,the readings dip 7.500 nA below the baseline
     weir,1,lead,peak,-10.000,2.000,20.000000,-20.000,0.000,
 
@@ -121,7 +132,7 @@ test "each measured row counts its own window's spikes, and the other rows keep 
   }
 
   chosen = windows_of("zinc,0,50\ncadmium,60,90\nlead,100,140\ncopper,150,180")
-  expect encode(scan_rows("weir", "1", spiky, chosen, 3, spike_limit: 5)) == """
+  expect encode(rows_of(spiky, chosen, 3, spike_limit: 5)) == """
     weir,1,,gap,,,,90.000,90.000,missing on the server
     weir,1,zinc,peak,40.000,2.000,20.000000,30.000,50.000,spikes replaced: 1
     weir,1,cadmium,not_measured,,,,60.000,90.000,the window has a gap
@@ -133,15 +144,14 @@ test "each measured row counts its own window's spikes, and the other rows keep 
 
 test "a window that the scan doesn't cover is still refused, whatever the spike limit" {
   chosen = windows_of("zinc,-60,-25\ncopper,40,90")
-  expect scan_rows("weir", "1", scan, chosen, 3, spike_limit: 0)
-    == scan_rows("weir", "1", scan, chosen, 3)
+  expect rows_of(scan, chosen, 3, spike_limit: 0) == rows_of(scan, chosen, 3)
 }
 
 test "the highest spike limit changes no row" (readings: [Reading; 9], dip_limit: DipLimit) {
   any_scan = Scan { sweep: scan.sweep, readings: copy readings }
   chosen = windows_of("zinc,-50,-20\nlead,-10,30")
-  expect scan_rows("weir", "1", any_scan, chosen, dip_limit, spike_limit: 200_000_000)
-    == scan_rows("weir", "1", any_scan, chosen, dip_limit)
+  expect rows_of(any_scan, chosen, dip_limit, spike_limit: 200_000_000)
+    == rows_of(any_scan, chosen, dip_limit)
 }
 
 // This is about the harm, and knows nothing of how spikes are found.
@@ -161,7 +171,7 @@ test "wherever one stray reading lies in a flat scan, no peak is taller than the
         Reading.fetched(if index == stray_at { stray } else { level })
       })
 
-      for row in scan_rows("weir", "1", Scan { sweep, readings }, chosen, dip_limit, limit) {
+      for row in rows_of(Scan { sweep, readings }, chosen, dip_limit, limit) {
         if row.height_na is some(height) { expect height <= limit }
       }
     }
