@@ -1,20 +1,5 @@
-import ./scans { Reading, Sweep }
+import ./scans { Reading, Sweep, scan_of }
 import ./units { Millivolts }
-
-// A none is a reading that was lost.
-fn readings_of(currents: [Current?]) -> List<Reading> {
-  currents.map(current => {
-    if current is some(value) { Reading.fetched(value) } else { Reading.lost(:missing) }
-  })
-}
-
-// The scan starts at -500 mV and rises in steps of 10 mV.
-fn scan_of(currents: [Current?]) -> Scan {
-  Scan {
-    sweep: Sweep { start: -500, step: 10, points: currents.size },
-    readings: readings_of(currents),
-  }
-}
 
 fn measured(
   currents: [Current?],
@@ -182,7 +167,7 @@ fn rounded(numerator: Int, denominator: Int) -> Int {
 
 fn expect_agreement(sweep: Sweep, currents: [Current?], low: Potential, high: Potential) {
   window = Window { metal: :lead, low, high }
-  scan = Scan { sweep, readings: readings_of(currents) }
+  scan = scan_of(currents, sweep.start, sweep.step)
 
   // Most drawn scans dip, so it takes the highest limit to have their peaks compared too.
   for dip_limit in [DipLimit(0), 3, any_dip] {

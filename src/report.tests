@@ -1,4 +1,4 @@
-import ./scans { Reading, Sweep }
+import ./scans { Reading, Sweep, scan_of }
 import ./spikes { SpikeLimit }
 import ./units { Current }
 
@@ -109,11 +109,7 @@ test "the CSV reads back as the same rows" (
 }
 
 test "a dip is given as the reason, and costs only its own metal" {
-  dipping = Scan {
-    sweep: Sweep { start: -50, step: 10, points: 6 },
-    readings: [:fetched(0), :fetched(-7.5), :fetched(0), :fetched(0), :fetched(2), :fetched(0)],
-  }
-
+  dipping = scan_of([0, -7.5, 0, 0, 2, 0], start: -50)
   chosen = windows_of("zinc,-50,-30\nlead,-20,0")
   expect encode(rows_of(dipping, chosen, 3)) == """
     weir,1,zinc,not_measured,,,,-50.000,-30.000,the readings dip 7.500 nA below the baseline
@@ -123,14 +119,7 @@ test "a dip is given as the reason, and costs only its own metal" {
 }
 
 test "each measured row counts its own window's spikes, and the other rows keep their reasons" {
-  currents: List<Int?> = [0, 40, 0, 0, 2, 0, 0, 40, 0, none, 0, 40, 0, 0, -40, 0, 0, 3, 0]
-  spiky = Scan {
-    sweep: Sweep { start: 0, step: 10, points: currents.size },
-    readings: currents.map(current => {
-      if current is some(value) { Reading.fetched(Nanoamps(value)) } else { Reading.lost(:missing) }
-    }),
-  }
-
+  spiky = scan_of([0, 40, 0, 0, 2, 0, 0, 40, 0, none, 0, 40, 0, 0, -40, 0, 0, 3, 0], start: 0)
   chosen = windows_of("zinc,0,50\ncadmium,60,90\nlead,100,140\ncopper,150,180")
   expect encode(rows_of(spiky, chosen, 3, spike_limit: 5)) == """
     weir,1,,gap,,,,90.000,90.000,missing on the server
@@ -161,17 +150,15 @@ test "wherever one stray reading lies in a flat scan, no peak is taller than the
   dip_limit: DipLimit,
   limit: SpikeLimit,
 ) {
-  sweep = Sweep { start: 0, step: 10, points: 7 }
   chosen = windows_of("lead,{each("0,60", "5,55", "0,30", "20,60")}")
   for stray_at in 0..7 {
     // The last time round, nothing is lost.
     for lost_at in 0..=7 {
-      readings = List.filled_by(7, index => {
-        if index == lost_at { return Reading.lost(:missing) }
-        Reading.fetched(if index == stray_at { stray } else { level })
-      })
+      var currents: List<Current?> = List.filled(7, some(level))
+      currents[stray_at] = stray
+      if lost_at < 7 { currents[lost_at] = none }
 
-      for row in rows_of(Scan { sweep, readings }, chosen, dip_limit, limit) {
+      for row in rows_of(scan_of(currents, start: 0), chosen, dip_limit, limit) {
         if row.height_na is some(height) { expect height <= limit }
       }
     }

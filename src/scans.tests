@@ -1,3 +1,13 @@
+// A none is a reading that was lost. The tests of other modules build their scans with this too.
+pub fn scan_of(currents: [Current?], start: Potential = -500, step: Step = 10) -> Scan {
+  Scan {
+    sweep: Sweep { start, step, points: currents.size },
+    readings: currents.map(current => {
+      if current is some(value) { Reading.fetched(value) } else { Reading.lost(:missing) }
+    }),
+  }
+}
+
 fn gaps_of(readings: [Reading]) -> List<Gap> {
   sweep = Sweep { start: 0, step: 1, points: readings.size }
   Scan { sweep, readings: copy readings }.gaps()

@@ -1,15 +1,5 @@
-import ./scans { Sweep }
+import ./scans { scan_of }
 import ./units { Potential }
-
-// The scan starts at -500 mV and rises in steps of 10 mV. A none is a reading that was lost.
-fn scan_of(currents: [Current?]) -> Scan {
-  Scan {
-    sweep: Sweep { start: -500, step: 10, points: currents.size },
-    readings: currents.map(current => {
-      if current is some(value) { Reading.fetched(value) } else { Reading.lost(:missing) }
-    }),
-  }
-}
 
 fn becomes(fetched: [Current?], expected: [Current?], limit: SpikeLimit = 5) -> Bool {
   replaced(scan_of(fetched), limit) == scan_of(expected)
