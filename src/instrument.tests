@@ -1,58 +1,14 @@
-// These tests script the server's bytes and timing, on a simulated network and clock.
 import client
 import fake_net
-import test_peers { Step, response_steps, with_peers }
+import test_peers { Step, with_peers }
 import time
+import ./scripted_server {
+  Framing, answer, answer_bytes, both_lost, converse, first_chunk, framed, last_chunk, lasts,
+  left_open, middle_after, middle_chunk, offer, ok, send_and_close, throttle, waits,
+}
 import ./units { Millivolts }
 
 with fake_net, Http = client.new_pool(quiet: true), Turns = pace.turns(200ms)
-
-data Request { target: Text, at_ms: Int }
-
-// Runs `program` against a server that gives these replies in order, and returns what it was asked.
-fn converse<R: Owned>(
-  replies: [List<Step>],
-  attempts: Attempts = 3,
-  dials: [fake_net.ConnectOutcome] = [],
-  program: concurrent fn(Instrument) -> R,
-) -> (R, List<Request>) {
-  instrument = at("http://instrument:80", interval: 200ms, attempts)
-  var requests = List<Request>()
-  run = with_peers(
-    100h,
-    [test_peers.Server { port: 80, dials: copy dials }],
-    [],
-    (event, received) => {
-      message = test_peers.read_http_message(edit received) else return []
-      target = message.split(' ').get(1) else panic("a request has a target")
-      requests.push(Request { target, at_ms: event.at_ms })
-      replies[requests.size - 1]
-    },
-    () => program(instrument),
-  )
-  expect requests.size == replies.size and run.unfinished_steps.is_empty()
-  (take run.result else panic("the program didn't finish"), requests)
-}
-
-// Five readings, in three chunks.
-const offer = Offer { id: "a", sweep: Sweep { start: -500, step: 10, points: 5 }, chunk_points: 2 }
-
-fn ok(body: Str) -> List<Step> { response_steps(5, 200, body) }
-fn status(code: Int) -> List<Step> { response_steps(5, code, "") }
-
-fn first_chunk() -> List<Step> { ok(`{"start_mv": -500, "currents_na": [1, 2]}`) }
-fn middle_chunk() -> List<Step> { ok(`{"start_mv": -480, "currents_na": [3, 4]}`) }
-fn last_chunk() -> List<Step> { ok(`{"start_mv": -460, "currents_na": [5]}`) }
-
-// Returns the two middle readings of a pull in which the middle chunk gets these replies.
-fn middle_after(replies: [List<Step>]) -> List<Reading> {
-  script: List<List<Step>> = [first_chunk()] + replies + [last_chunk()]
-  (scan, _) = converse(script, server => server.pull("s", offer))
-  expect scan.readings[..2] == [:fetched(1), :fetched(2)] and scan.readings[4] == :fetched(5)
-  copy scan.readings[2..4]
-}
-
-fn both_lost(loss: Loss) -> List<Reading> { [:lost(loss), :lost(loss)] }
 
 test "a sample's scans are listed, whatever its name" {
   listing = `{"scans": [{"id": "a", "chunk_points": 2, "sweep": {"start_mv": -500, "step_mv": 10, "points": 5}}]}`
@@ -118,7 +74,7 @@ test "any sweep is joined from any size of chunk" (
     currents = List.filled_by(min(chunk_points, points - first), offset => first + offset)
     start_mv = Millivolts.units(start + step * first + if fate is :shifted { 1 } else { 0 })
     body = "\{\"start_mv\": {start_mv}, \"currents_na\": {currents}\}"
-    script.push(if fate is :refused { status(403) } else { ok(body) })
+    script.push(if fate is :refused { answer(403) } else { ok(body) })
     for current in currents {
       expected.push(match fate {
         :sent => :fetched(Current(current))
@@ -138,9 +94,9 @@ test "any sweep is joined from any size of chunk" (
 }
 
 test "a chunk that's missing or refused leaves a gap, and the next is still fetched" {
-  expect middle_after([status(404)]) == both_lost(:missing)
-  expect middle_after([status(410)]) == both_lost(:missing)
-  expect middle_after([status(403)]) == both_lost(:status(403))
+  expect middle_after([answer(404)]) == both_lost(:missing)
+  expect middle_after([answer(410)]) == both_lost(:missing)
+  expect middle_after([answer(403)]) == both_lost(:status(403))
   expect middle_after([answer(202, "connection: close", "\r\n")]) == both_lost(:status(202))
 }
 
@@ -173,13 +129,13 @@ test "a whole answer that's malformed isn't asked for again, however its end is 
     "<html>",
     "no such scan",
   )
-  reply = send_and_close(framed(body, each(Framing.all)))
+  reply = answer(200, rest: framed(body, each(Framing.all)))
   expect middle_after([reply]) == both_lost(:malformed)
 }
 
 test "a chunk that's too large to accept leaves a gap" {
-  head = "HTTP/1.1 200 OK\r\ncontent-length: 16777217\r\n\r\n"
-  expect middle_after([[test_peers.send(5, head)]]) == both_lost(:too_large)
+  reply = left_open(answer(200, rest: "content-length: 16777217\r\n\r\n"))
+  expect middle_after([reply]) == both_lost(:too_large)
 }
 
 test "an answer with no length may be 16 MiB, and no more" {
@@ -197,50 +153,15 @@ test "an answer with no length that's cut off is asked for again" {
   expect middle_after([cut_off, middle_chunk()]) == [:fetched(3), :fetched(4)]
 }
 
-// The ways that HTTP can mark where a body ends.
-type Framing = by_length | in_chunks | by_closing
-
-fn framed(body: Str, framing: Framing) -> Text {
-  "HTTP/1.1 200 OK\r\n" + match framing {
-    :by_length => "content-length: {body.size}\r\n\r\n{body}"
-    :in_chunks => "transfer-encoding: chunked\r\n\r\n{body.size.hex(2)}\r\n{body}\r\n0\r\n\r\n"
-    :by_closing => "\r\n{body}"
-  }
-}
-
-fn send_and_close(bytes: [u8]) -> List<Step> {
-  [Step { after_ms: 5, action: :send(copy bytes) }, Step { action: :close }]
-}
-
 // It can be cut inside every kind of token, and inside a character.
 const varied_chunk =
   "\u{feff} " + `{"start_mv": -480, "currents_na": [-3.5e+1, null], "µA\u00b5": {"ok": true}}`
 
 test "an answer that's cut off at any byte is a broken connection, however its end is marked" {
-  whole = framed(varied_chunk, each(Framing.all)).into_bytes()
+  whole = answer_bytes(200, rest: framed(varied_chunk, each(Framing.all)))
   cut_off = send_and_close(whole[..each(1..whole.size)])
   expect middle_after([cut_off, send_and_close(whole)]) == [:fetched(-35), :lost(:missing)]
   expect middle_after([cut_off, cut_off, cut_off]) == both_lost(:no_answer)
-}
-
-// `rest` is all that follows the given headers.
-fn answer(code: Int, headers: Str, rest: Str = "content-length: 0\r\n\r\n") -> List<Step> {
-  [test_peers.send(5, "HTTP/1.1 {code} Status\r\n{headers}\r\n{rest}"), Step { action: :close }]
-}
-
-fn throttle(seconds: Int) -> List<Step> {
-  head = "HTTP/1.1 429 Too Many Requests\r\nretry-after: {seconds}\r\ncontent-length: 0\r\n\r\n"
-  [test_peers.send(5, head)]
-}
-
-// Returns the milliseconds between each request and the next, in a pull that gets these replies.
-fn waits(
-  replies: [List<Step>],
-  attempts: Attempts = 3,
-  dials: [fake_net.ConnectOutcome] = [],
-) -> List<Int> {
-  (_, requests) = converse(replies, attempts, dials, server => server.pull("s", offer))
-  List.filled_by(requests.size - 1, index => requests[index + 1].at_ms - requests[index].at_ms)
 }
 
 test "requests are an interval apart, and not much more" {
@@ -258,18 +179,18 @@ test "the wait after a chunk's last attempt holds back the next chunk" {
 
 // The ways that an attempt can fail when a later one may work, and the loss if none does.
 fn setbacks() -> List<(List<Step>, Loss)> {
-  cut_off = "HTTP/1.1 200 OK\r\ncontent-length: 50\r\n\r\n\{"
+  cut_off = answer(200, rest: "content-length: 50\r\n\r\n\{")
   silence = List<Step>()
   [
     (throttle(2), :throttled),
-    (status(408), :status(408)),
-    (status(429), :throttled),
-    (status(500), :status(500)),
-    (status(502), :status(502)),
-    (status(503), :status(503)),
-    (status(504), :status(504)),
+    (answer(408), :status(408)),
+    (answer(429), :throttled),
+    (answer(500), :status(500)),
+    (answer(502), :status(502)),
+    (answer(503), :status(503)),
+    (answer(504), :status(504)),
     ([Step { action: :reset }], :no_answer),
-    ([test_peers.send(5, cut_off), Step { action: :close }], :no_answer),
+    (cut_off, :no_answer),
     (silence, :no_answer),
   ]
 }
@@ -299,7 +220,7 @@ test "x-should-retry: false is obeyed whatever the status, and however the body 
   )
   rest = each("content-length: 9\r\n\r\n\{", "transfer-encoding: chunked\r\n\r\nzz", "\r\n\{")
   ending: List<Step> = each([Step { action: :close }], [Step { after_ms: 5, action: :reset }], [])
-  reply = answer(code, "x-should-retry: false", rest)[..1] + ending
+  reply = left_open(answer(code, "x-should-retry: false", rest)) + ending
   expect middle_after([reply]) == both_lost(loss)
 }
 
@@ -308,8 +229,7 @@ test "with one attempt, the server's wait still holds back the next chunk" {
 }
 
 test "a request that's dropped isn't sent again out of turn" {
-  body = `{"start_mv": -500, "currents_na": [1, 2]}`
-  kept_open = [test_peers.send(5, "HTTP/1.1 200 OK\r\ncontent-length: {body.size}\r\n\r\n{body}")]
+  kept_open = left_open(first_chunk())
   dropped = [Step { action: :close }]
   expect waits([kept_open, dropped, middle_chunk(), last_chunk()]).all(wait => wait >= 200)
   expect waits([kept_open, dropped, last_chunk()], attempts: 1).all(wait => wait >= 200)
@@ -322,9 +242,6 @@ test "a long wait doesn't cost a chunk its remaining attempts" {
 }
 
 const retried_statuses = [408, 429, 500, 502, 503, 504]
-
-// Whether a wait is as long as it should be, and longer only by the time that messages take.
-fn lasts(wait_ms: Int, expected: Duration) -> Bool { 0 <= wait_ms - expected.ms() <= 50 }
 
 // Returns the waits after both attempts at a chunk that gets this reply twice.
 fn waits_after_twice(reply: List<Step>) -> List<Int> {
@@ -360,18 +277,18 @@ test "an error that's too large is still retried, after its wait" {
 }
 
 test "a wait is kept when the answer's body stalls" {
-  stalled = answer(each(200, 429, 500), "retry-after: 60", "content-length: 9\r\n\r\nab")[..1]
-  expect waits_after_twice(copy stalled).all(wait => 60_000 <= wait <= 70_050)
+  stalled = answer(each(200, 429, 500), "retry-after: 60", "content-length: 9\r\n\r\nab")
+  expect waits_after_twice(left_open(stalled)).all(wait => 60_000 <= wait <= 70_050)
 }
 
 test "an answer that trickles in is given up on after 10 s" {
-  head = test_peers.send(5, "HTTP/1.1 200 OK\r\ncontent-length: 9\r\n\r\n")
-  trickle: List<Step> = [head, test_peers.send(4000, " "), test_peers.send(4000, " ")]
+  head = left_open(answer(200, rest: "content-length: 9\r\n\r\n"))
+  trickle = head + [test_peers.send(4000, " "), test_peers.send(4000, " ")]
   expect lasts(waits([first_chunk(), trickle, last_chunk()], attempts: 1)[1], 10s)
 }
 
 test "a wait that came with a list of scans holds back the next sample" {
-  replies = [answer(500, "retry-after: 3"), status(404)]
+  replies = [answer(500, "retry-after: 3"), answer(404)]
   (_, requests) = converse(replies, attempts: 1, server => {
     expect server.list_scans("a") fails Loss.status(500)
     expect server.list_scans("b") fails Loss.missing
@@ -452,8 +369,7 @@ test "a Retry-After that's neither seconds nor a date counts as 30 s, whatever t
 }
 
 test "a Retry-After that isn't even text counts as 30 s" {
-  status_line = "HTTP/1.1 {each(429, 503)} Status\r\n"
-  reply = send_and_close(concat([status_line, "RETRY-AFTER: 20", [0xa0], "s\r\n\r\n"]))
+  reply = answer(each(429, 503), concat(["RETRY-AFTER: 20", [0xa0], "s"]), rest: "\r\n")
   expect waits_after_twice(reply).all(wait => lasts(wait, 30s))
 }
 
@@ -507,11 +423,11 @@ test "a 507 from a server whose clock is slow isn't tried again, but its wait is
 }
 
 test "a 503 with no Retry-After asks for no wait" {
-  expect lasts(waits([first_chunk(), status(503), last_chunk()], attempts: 1)[1], 200ms)
+  expect lasts(waits([first_chunk(), answer(503), last_chunk()], attempts: 1)[1], 200ms)
 }
 
 test "a 429 that doesn't say how long to wait holds back the next chunk for a second" {
-  expect lasts(waits([first_chunk(), status(429), last_chunk()], attempts: 1)[1], 1s)
+  expect lasts(waits([first_chunk(), answer(429), last_chunk()], attempts: 1)[1], 1s)
 }
 
 test "a 429 or 503 whose headers are too large to read isn't retried, and costs 30 s" {
@@ -520,7 +436,7 @@ test "a 429 or 503 whose headers are too large to read isn't retried, and costs 
 }
 
 test "the waits between attempts double from 1 s to 30 s, less up to half" {
-  script = List.filled(8, status(500)) + [middle_chunk(), last_chunk()]
+  script = List.filled(8, answer(500)) + [middle_chunk(), last_chunk()]
   between = waits(script, attempts: 8)
   for index, seconds in [1, 2, 4, 8, 16, 30, 30] {
     expect 500 * seconds <= between[index] <= 1000 * seconds + 50
@@ -528,13 +444,13 @@ test "the waits between attempts double from 1 s to 30 s, less up to half" {
 }
 
 test "a request that's slow to connect isn't followed too closely by the next" {
-  reply = each(first_chunk(), status(404), [Step { action: :reset }])
+  reply = each(first_chunk(), answer(404), [Step { action: :reset }])
   script = [reply, middle_chunk(), last_chunk()]
   expect lasts(waits(script, attempts: 1, dials: [:delay(1000), :delay(0)])[0], 200ms)
 }
 
 test "the time that the server takes to answer counts toward the interval" {
-  slow = response_steps(150, 404, "")
+  slow = send_and_close(answer_bytes(404), after_ms: 150)
   expect waits([slow, slow, slow]).all(wait => lasts(wait, 200ms))
 }
 
@@ -546,10 +462,10 @@ type Asked = seconds(u8) | garbled(u8, u8)
 
 fn Asked.header(self) -> List<u8> {
   match self {
-    :seconds(seconds) => concat(["retry-after: {seconds}\r\n"])
+    :seconds(seconds) => concat(["retry-after: {seconds}"])
     :garbled(seconds, byte) => {
       stray: u8 = if byte is '\r' | '\n' { ' ' } else { byte }  // These would end the header.
-      concat(["Retry-After: {seconds}", [stray], "s\r\n"])
+      concat(["Retry-After: {seconds}", [stray], "s"])
     }
   }
 }
@@ -572,10 +488,9 @@ const all_statuses = [200, 403, 404, 408, 410, 429, 500, 501, 502, 503, 504]
 fn Exchange.reply(self) -> List<Step> {
   if @ending is :dropped { return [Step { after_ms: @answer_ms, action: :reset }] }
   code = all_statuses[@status % all_statuses.size]
-  headers = @retry_afters.flat_map(asked => asked.header())
+  headers = @retry_afters.map(asked => asked.header()).join("\r\n")
   length = if @ending is :whole { 2 } else { 9 }
-  bytes = concat(["HTTP/1.1 {code} Status\r\n", headers, "content-length: {length}\r\n\r\nab"])
-  [Step { after_ms: @answer_ms, action: :send(bytes) }, Step { action: :close }]
+  send_and_close(answer_bytes(code, headers, "content-length: {length}\r\n\r\nab"), @answer_ms)
 }
 
 test "whatever the server does, it's never asked too soon" (exchanges: [Exchange; 6]) {
@@ -639,12 +554,8 @@ test "however wrong the server's clock, and however it writes its Date, a wait i
 ) {
   sent_at = Clock.now() + Duration.from_seconds(skew)
   until = time.format_http(sent_at + Duration.from_seconds(asked))
-  head = concat([
-    "HTTP/1.1 429 Status\r\nDate: ",
-    form.written(sent_at),
-    "\r\nRetry-After: {until}\r\n\r\n",
-  ])
-  script = [send_and_close(head), middle_chunk(), last_chunk()]
+  headers = concat(["Date: ", form.written(sent_at), "\r\nRetry-After: {until}"])
+  script = [answer(429, headers, rest: "\r\n"), middle_chunk(), last_chunk()]
   (_, requests) = converse(script, attempts: 1, server => server.pull("s", offer))
   expect requests[1].at_ms >= 1000 * min(asked, 30)
   if form is :zoned(_) {
