@@ -1,84 +1,14 @@
 // These tests run the real main on a simulated machine, against a fake instrument.
 import tasks
 import server/scenarios {
-  CommandResult, FakeResponse, PeerRequest, Peers, peer_address, run_command, set_peer,
-  start_command, write_file,
+  CommandResult, Peers, peer_address, run_command, set_peer, start_command, write_file,
 }
+import ./fake_instrument { FakeScan, river_instrument, river_scan }
 import ./heights { Height }
 
 with scenarios
 
-// Every scan runs from -1200 to -50 mV in four chunks, and each chunk has one metal's peak.
-// The sample "weir" has two whole scans, "outfall" lacks its third chunk, and "empty" has no scans.
-// Two of the scans of "rerun" have the same id. The sample "s" is different: its one scan has
-// the `currents`, from `start_mv` in steps of 10 mV, in chunks of `chunk_points`. The list for "a"
-// is a 503 with `busy_headers`.
-shared type FakeInstrument {
-  min_spacing: Duration = 0s,
-  last_served: Moment = Moment.epoch(),
-  requests: Int = 0,
-  throttled: Int = 0,
-  currents: List<Text> = [],
-  start_mv: Int = -500,
-  chunk_points: Int = 7,
-  busy_headers: List<(Text, Text)> = [],
-  last_wait: Duration = 0s,
-}
-
-FakeInstrument is Peers {
-  fn respond(edit self, request: PeerRequest) -> FakeResponse {
-    @requests += 1
-    if request.at - @last_served < @min_spacing {
-      @throttled += 1
-      return FakeResponse { status: 429, headers: [("retry-after", "1")] }
-    }
-
-    @last_wait = request.at - @last_served
-    @last_served = request.at
-    sample = request.query["sample"]
-    match request.route {
-      ["GET", "scans"] if sample == "weir" => listing(["1", "2"])
-      ["GET", "scans"] if sample == "outfall" => listing(["1"])
-      ["GET", "scans"] if sample == "empty" => listing([])
-      ["GET", "scans"] if sample == "rerun" => listing(["1", "2", "1"])
-      ["GET", "scans"] if sample == "a" => FakeResponse { status: 503, headers: @busy_headers }
-      ["GET", "scans"] if sample == "s" => @short_listing()
-      ["GET", "chunk"] if sample == "s" => @short_chunk(number(request, "index"))
-      ["GET", "chunk"] => chunk(sample, number(request, "scan"), number(request, "index"))
-      else => FakeResponse { status: 404 }
-    }
-  }
-}
-
-with Peers = FakeInstrument {}
-
-fn number(request: PeerRequest, name: Str) -> Int {
-  request.query[name].to_int() else panic("the fake's scans and chunks are numbered")
-}
-
-fn listing(ids: [Str]) -> FakeResponse {
-  shape = `"chunk_points": 6, "sweep": {"start_mv": -1200, "step_mv": 50, "points": 24}`
-  offers = ids.map(id => "\{\"id\": \"{id}\", {shape}\}")
-  FakeResponse { body: "\{\"scans\": [{offers.join(", ")}]\}" }
-}
-
-fn FakeInstrument.short_listing(self) -> FakeResponse {
-  sweep = "\{\"start_mv\": {@start_mv}, \"step_mv\": 10, \"points\": {@currents.size}\}"
-  offer = "\{\"id\": \"1\", \"chunk_points\": {@chunk_points}, \"sweep\": {sweep}\}"
-  FakeResponse { body: "\{\"scans\": [{offer}]\}" }
-}
-
-fn FakeInstrument.short_chunk(self, index: Int) -> FakeResponse {
-  first = index * @chunk_points
-  currents = @currents[first..].first_items(@chunk_points).join(", ")
-  FakeResponse { body: "\{\"start_mv\": {@start_mv + 10 * first}, \"currents_na\": [{currents}]\}" }
-}
-
-fn chunk(sample: Str, scan: Int, index: Int) -> FakeResponse {
-  if sample == "outfall" and index == 2 { return FakeResponse { status: 404 } }
-  currents = [7, 7, 7 + 10 * scan + index, 7, 7, 7]
-  FakeResponse { body: "\{\"start_mv\": {-1200 + 300 * index}, \"currents_na\": {currents}\}" }
-}
+with Peers = river_instrument()
 
 const windows_file = """
   metal,from_mv,to_mv
@@ -149,9 +79,17 @@ test "a gap outside every window still makes the run incomplete, but a blank doe
   })
 }
 
-// Returns the exit code and the last row of a run that looks for lead in these currents.
-fn lead_in(currents: Str, options: Str = "", to_mv: Int = -440) -> (Int, Text) {
-  Peers.currents = currents.split(',').map(current => copy current.trim())
+// Returns the exit code and the last row of a run that looks for lead from -500 mV, in a sample "s"
+// whose one scan has these currents, in steps of 10 mV.
+fn lead_in(
+  currents: Str,
+  options: Str = "",
+  to_mv: Int = -440,
+  start_mv: Int = -500,
+  chunk_points: Int = 7,
+) -> (Int, Text) {
+  spelled = currents.split(',').map(current => copy current.trim())
+  Peers.samples["s"] = :scans([FakeScan { start_mv, step_mv: 10, chunk_points, currents: spelled }])
   write_file("w.csv", "metal,from_mv,to_mv\nlead,-500,{to_mv}\n")
   outcome = run_command("{options} w.csv s")
   (outcome.exit_code, outcome.stdout.lines().last() else panic("there's a header"))
@@ -211,12 +149,16 @@ test "a dip limit of 0 is accepted, but windows that share an end still aren't" 
 
 test "a spike doesn't pass for the peak, however the scan is split into chunks" {
   with_tool(() => {
-    Peers.chunk_points = each(12, 11, 9, 8, 1)
-    Peers.start_mv = -510
+    chunk_points = each(12, 11, 9, 8, 1)
     currents = "0, 0, 10, 18, 20, 18, 10, 0, 0, 90, 0, 0"
-    expect lead_in(currents, "--spike-limit 5", to_mv: -400)
-      == (0, "s,1,lead,peak,-470.000,20.000,760.000000,-500.000,-440.000,spikes replaced: 1")
-    expect lead_in(currents, to_mv: -400)
+    expect lead_in(
+      currents,
+      "--spike-limit 5",
+      to_mv: -400,
+      start_mv: -510,
+      chunk_points: chunk_points,
+    ) == (0, "s,1,lead,peak,-470.000,20.000,760.000000,-500.000,-440.000,spikes replaced: 1")
+    expect lead_in(currents, to_mv: -400, start_mv: -510, chunk_points: chunk_points)
       == (0, "s,1,lead,peak,-420.000,90.000,900.000000,-430.000,-410.000,")
   })
 }
@@ -233,11 +175,10 @@ test "a reading may stand out by the spike limit, but not by more" {
 
 test "a spike downward isn't a dip, once it's replaced" {
   with_tool(() => {
-    Peers.start_mv = -510
     currents = "0, 0, 8, 10, 12, 10, 8, 0, -40, 0, 0, 0"
-    expect lead_in(currents, "--spike-limit 5", to_mv: -400)
+    expect lead_in(currents, "--spike-limit 5", to_mv: -400, start_mv: -510)
       == (0, "s,1,lead,peak,-470.000,12.000,480.000000,-500.000,-440.000,spikes replaced: 1")
-    expect lead_in(currents, to_mv: -400)
+    expect lead_in(currents, to_mv: -400, start_mv: -510)
       == (
         1,
         "s,1,lead,not_measured,,,,-500.000,-400.000,the readings dip 40.000 nA below the baseline",
@@ -247,10 +188,9 @@ test "a spike downward isn't a dip, once it's replaced" {
 
 test "a spike at a window's end is judged by its neighbor outside, unless that was lost" {
   with_tool(() => {
-    Peers.start_mv = -510
-    expect lead_in("0, 40, 0, 8, 10, 8, 0, 0, 0", "--spike-limit 5")
+    expect lead_in("0, 40, 0, 8, 10, 8, 0, 0, 0", "--spike-limit 5", start_mv: -510)
       == (0, "s,1,lead,peak,-470.000,10.000,340.000000,-500.000,-450.000,spikes replaced: 2")
-    expect lead_in("null, 40, 0, 0, 0, 0, 0, 0, 0", "--spike-limit 5")
+    expect lead_in("null, 40, 0, 0, 0, 0, 0, 0, 0", "--spike-limit 5", start_mv: -510)
       == refusal("the readings dip 33.333 nA below the baseline")
   })
 }
@@ -275,8 +215,7 @@ test "a low reading beside a gap doesn't make a peak, and the gap is still repor
       (-500, "0, 0, 0, 8, 10, 8, -40, null", "-430.000"),
     )
 
-    Peers.start_mv = start_mv
-    expect lead_in(currents, "--spike-limit 5") == refusal(doubtful_end)
+    expect lead_in(currents, "--spike-limit 5", start_mv: start_mv) == refusal(doubtful_end)
     expect run_command("--spike-limit 5 w.csv s").stdout.lines()[1]
       == "s,1,,gap,,,,{lost_mv},{lost_mv},missing on the server"
   })
@@ -293,8 +232,7 @@ test "a scan's end may be the spike limit below its neighbor, but not more" {
 test "a window's end is only doubted if it's still low once spikes are replaced" {
   with_tool(() => {
     (start_mv, currents) = each((-500, "0, 40, 0, 0, 0, 0, 0"), (-510, "0, -40, 0, 0, 0, 0, 0, 0"))
-    Peers.start_mv = start_mv
-    expect lead_in(currents, "--spike-limit 5")
+    expect lead_in(currents, "--spike-limit 5", start_mv: start_mv)
       == (0, "s,1,lead,no_peak,,,,-500.000,-440.000,spikes replaced: 1")
   })
 }
@@ -324,11 +262,11 @@ test "a spike that's two readings wide survives" {
 
 test "a spike limit of 0 clips a real peak's top, and the highest leaves it" {
   with_tool(() => {
-    Peers.start_mv = -510
     currents = "0, 0, 10, 18, 20, 18, 10, 0, 0"
-    expect lead_in(currents, "--spike-limit 0")
+    expect lead_in(currents, "--spike-limit 0", start_mv: -510)
       == (0, "s,1,lead,peak,-480.000,18.000,740.000000,-500.000,-440.000,spikes replaced: 1")
-    expect lead_in(currents, "--spike-limit 200000000") == lead_in(currents)
+    expect lead_in(currents, "--spike-limit 200000000", start_mv: -510)
+      == lead_in(currents, start_mv: -510)
   })
 }
 
@@ -358,6 +296,7 @@ test "the help lists the spike limit" {
 test "a sample that's unknown or has no scans is reported, and the batch goes on" {
   with_tool(() => {
     write_file("w.csv", "metal,from_mv,to_mv\nlead,-600,-350\n")
+    Peers.samples["empty"] = :scans([])
     outcome = run_command("w.csv typo empty weir")
     expect outcome.exit_code == 1
     expect outcome.stdout.lines()[1..] == [
@@ -372,6 +311,7 @@ test "a sample that's unknown or has no scans is reported, and the batch goes on
 test "one scan isn't reported as two when the server repeats its id" {
   with_tool(() => {
     write_file("w.csv", "metal,from_mv,to_mv\nlead,-600,-350\n")
+    Peers.samples["rerun"] = :scans([river_scan(1), river_scan(2), river_scan(1)])
     outcome = run_command("w.csv rerun")
     expect outcome.stdout.lines()[1..] == [
       "rerun,,lead,not_measured,,,,-600.000,-350.000,no list of scans: the server's answer was malformed",
@@ -404,8 +344,8 @@ test "a server that keeps throttling is given up on after the chosen attempts" {
 test "a wait that can't be read holds back the next sample for 30 s, or for a longer one beside it" {
   with_tool(() => {
     (values, wait) = each(("20s", 30s), ("20s 45", 45s), ("20s 2", 30s))
-    for value in values.words() { Peers.busy_headers.push(("Retry-After", value)) }
-    expect run_command("--attempts 1 w.csv a b").exit_code == 1 and Peers.requests == 2
+    Peers.samples["busy"] = :unavailable(values.words().map(value => ("Retry-After", copy value)))
+    expect run_command("--attempts 1 w.csv busy typo").exit_code == 1 and Peers.requests == 2
     expect wait <= Peers.last_wait < wait + 1s
   })
 }
