@@ -3,20 +3,63 @@ import server/scenarios { CommandResult, Peers, run_command, start_command, writ
 import ./fake_instrument { river_instrument }
 import ./heights { Height }
 import ./main { offline, refused, weir_report, with_tool }
+import ./windows { Metal }
 
 with scenarios, Peers = river_instrument()
 
-// Each report is a file's name, and its rows after the header.
-fn quantified(plan: Str, reports: [(Str, Str)], options: Str = "") -> CommandResult {
+// Saves the plan, and each report's rows as report1.csv, report2.csv and so on, and quantifies
+// them.
+fn quantified(plan: Str, reports: [Text], options: Str = "") -> CommandResult {
   write_file("plan.csv", "{plan}\n")
-  for (name, rows) in reports { write_file(name, "{report_header}{rows}\n") }
-  run_command("{options} quantify plan.csv {reports.map(saved => saved.0).join(" ")}")
+  names = List.filled_by(reports.size, index => "report{index + 1}.csv")
+  for index, rows in reports { write_file("./{names[index]}", report_header + rows) }
+  run_command("{options} quantify plan.csv {names.join(" ")}")
 }
+
+// A report's rows for one scan. A height of 0 is no peak, and none is a gap in the window.
+fn scan(sample: Str, id: Int, height: Height?, metal: Metal = :lead, reason: Str = "") -> Text {
+  start = "{sample},{id},{metal.name}"
+  match height {
+    some(peak) if peak > 0 =>
+      "{start},peak,-440.000,{peak},{peak * 50},-490.000,-390.000,{reason}\n"
+    some(_) => "{start},no_peak,,,,-555.000,-320.000,{reason}\n"
+    none => "{sample},{id},,gap,,,,-440.000,-392.000,missing on the server\n"
+      + "{start},not_measured,,,,-555.000,-320.000,the window has a gap\n"
+  }
+}
+
+// The rows for a sample's scans, which are numbered from 1.
+fn scans(sample: Str, heights: [Height?], metal: Metal = :lead) -> Text {
+  List.filled_by(heights.size, index => scan(sample, index + 1, heights[index], metal)).join("")
+}
+
+// The rows for one scan of each of the samples w0, w1 and w2, if `name` is "w".
+fn series(name: Str, heights: [Height; 3]) -> Text {
+  List.filled_by(3, index => scan("{name}{index}", 1, heights[index])).join("")
+}
+
+// The row for a sample whose scans couldn't be listed.
+fn unlisted(sample: Str) -> Text {
+  "{sample},,lead,not_measured,,,,-555.000,-320.000,no list of scans: no answer from the server\n"
+}
+
+// Most tests use these, which come to 2 µg/L with a limit of 0.3.
+const blanks = scans("b", [1, 2, 3])
+const water = series("w", [22, 32, 42])
+const usual_plan = """
+  site,metal,sample,added_ug_l
+  w,lead,b,blank
+  w,lead,w0,0
+  w,lead,w1,1
+  w,lead,w2,2
+  """
 
 const report_header =
   "sample,scan,metal,finding,potential_mv,height_na,area_na_mv,from_mv,to_mv,reason\n"
 
 const results_header = "site,metal,finding,ug_l,limit_ug_l,blank_ug_l,r2,scans,left_out,reason\n"
+
+// It names the sample in `weir_report`.
 const weir_plan = "site,metal,sample,added_ug_l\nw,lead,weir,0"
 
 test "each site and metal gets its concentration, from shared blanks and diluted samples" {
@@ -36,29 +79,19 @@ test "each site and metal gets its concentration, from shared blanks and diluted
     outfall,lead,b,blank,
     """
 
-  saved = """
-    b,1,lead,peak,-440.000,1.000,50.000000,-490.000,-390.000,
-    b,2,lead,peak,-440.000,2.000,100.000000,-490.000,-390.000,
-    b,3,lead,peak,-440.000,3.000,150.000000,-490.000,-390.000,
-    b,1,zinc,no_peak,,,,-1200.000,-900.000,
-    b,2,zinc,no_peak,,,,-1200.000,-900.000,
-    b,3,zinc,peak,-1050.000,3.000,150.000000,-1100.000,-1000.000,
-    w0,1,lead,peak,-440.000,21.000,1050.000000,-490.000,-390.000,
-    w0,2,lead,peak,-440.000,23.000,1150.000000,-490.000,-390.000,
-    w0,1,zinc,peak,-1050.000,11.000,550.000000,-1100.000,-1000.000,
-    w1,1,lead,peak,-440.000,32.000,1600.000000,-490.000,-390.000,
-    w1,1,zinc,peak,-1050.000,26.000,1300.000000,-1100.000,-1000.000,
-    w2,1,lead,peak,-440.000,42.000,2100.000000,-490.000,-390.000,
-    w2,1,zinc,peak,-1050.000,41.000,2050.000000,-1100.000,-1000.000,
-    o0,1,lead,peak,-440.000,50.000,2500.000000,-490.000,-390.000,
-    o1,1,lead,peak,-440.000,80.000,4000.000000,-490.000,-390.000,
-    o2,1,lead,peak,-440.000,100.000,5000.000000,-490.000,-390.000,
-    other,1,,gap,,,,-440.000,-392.000,missing on the server
-    other,1,lead,not_measured,,,,-555.000,-320.000,the window has a gap
-    """
+  saved = blanks
+    + scans("b", [0, 0, 3], :zinc)
+    + scans("w0", [21, 23])
+    + scans("w0", [11], :zinc)
+    + scans("w1", [32])
+    + scans("w1", [26], :zinc)
+    + scans("w2", [42])
+    + scans("w2", [41], :zinc)
+    + series("o", [50, 80, 100])
+    + scans("other", [none])
 
   offline(() => {
-    outcome = quantified(plan, [("report.csv", saved)])
+    outcome = quantified(plan, [saved])
     expect outcome.exit_code == 0
     expect outcome.stdout == results_header + """
       weir,lead,found,2.000,0.300,0.200,0.9928,7,0,
@@ -70,30 +103,9 @@ test "each site and metal gets its concentration, from shared blanks and diluted
 }
 
 test "a scan that wasn't measured is left out, and one that's repeated counts once" {
-  plan = """
-    site,metal,sample,added_ug_l
-    w,lead,b,blank
-    w,lead,w0,0
-    w,lead,w1,1
-    w,lead,w2,2
-    """
-
-  saved = """
-    b,1,lead,peak,-440.000,1.000,50.000000,-490.000,-390.000,
-    b,2,lead,peak,-440.000,2.000,100.000000,-490.000,-390.000,
-    b,3,lead,peak,-440.000,3.000,150.000000,-490.000,-390.000,
-    b,4,,gap,,,,-440.000,-392.000,missing on the server
-    b,4,lead,not_measured,,,,-555.000,-320.000,the window has a gap
-    w0,1,lead,peak,-440.000,22.000,1100.000000,-490.000,-390.000,
-    w0,2,,gap,,,,-440.000,-392.000,missing on the server
-    w0,2,lead,not_measured,,,,-555.000,-320.000,the window has a gap
-    w1,1,lead,peak,-440.000,32.000,1600.000000,-490.000,-390.000,
-    w2,1,lead,peak,-440.000,42.000,2100.000000,-490.000,-390.000,
-    w1,1,lead,peak,-440.000,32.000,1600.000000,-490.000,-390.000,
-    """
-
+  saved = scans("b", [1, 2, 3, none]) + water + scan("w0", 2, none) + scan("w1", 1, 32)
   offline(() => {
-    outcome = quantified(plan, [("report.csv", saved)])
+    outcome = quantified(usual_plan, [saved])
     expect outcome.exit_code == 1
     expect outcome.stdout == results_header + """
       w,lead,found,2.000,0.300,0.200,1.0000,6,2,
@@ -103,36 +115,10 @@ test "a scan that wasn't measured is left out, and one that's repeated counts on
 }
 
 test "a rerun fills a gap or replaces a height, but never takes one away" {
-  plan = """
-    site,metal,sample,added_ug_l
-    w,lead,b,blank
-    w,lead,w0,0
-    w,lead,w1,1
-    w,lead,w2,2
-    """
-
-  first = """
-    b,1,lead,peak,-440.000,1.000,50.000000,-490.000,-390.000,
-    b,2,lead,peak,-440.000,2.000,100.000000,-490.000,-390.000,
-    b,3,lead,peak,-440.000,3.000,150.000000,-490.000,-390.000,
-    w0,1,lead,peak,-440.000,21.000,1050.000000,-490.000,-390.000,
-    w0,2,,gap,,,,-440.000,-392.000,missing on the server
-    w0,2,lead,not_measured,,,,-555.000,-320.000,the window has a gap
-    w1,1,lead,peak,-440.000,90.000,4500.000000,-490.000,-390.000,
-    w2,,lead,not_measured,,,,-555.000,-320.000,no list of scans: no answer from the server
-    """
-
-  rerun = """
-    w0,1,,gap,,,,-440.000,-392.000,missing on the server
-    w0,1,lead,not_measured,,,,-555.000,-320.000,the window has a gap
-    w0,2,lead,peak,-440.000,23.000,1150.000000,-490.000,-390.000,
-    w1,1,lead,peak,-440.000,32.000,1600.000000,-490.000,-390.000,
-    w2,1,lead,peak,-440.000,42.000,2100.000000,-490.000,-390.000,
-    b,,lead,not_measured,,,,-555.000,-320.000,no list of scans: no answer from the server
-    """
-
+  first = blanks + scans("w0", [21, none]) + scans("w1", [90]) + unlisted("w2")
+  rerun = scans("w0", [none, 23]) + scans("w1", [32]) + scans("w2", [42]) + unlisted("b")
   offline(() => {
-    outcome = quantified(plan, [("report.csv", first), ("rerun.csv", rerun)])
+    outcome = quantified(usual_plan, [first, rerun])
     expect outcome.exit_code == 0
     expect outcome.stdout == results_header + """
       w,lead,found,2.000,0.300,0.200,0.9928,7,0,
@@ -162,29 +148,15 @@ test "a concentration at or under its limit isn't reported" {
     bent,lead,bent2,2
     """
 
-  saved = """
-    b,1,lead,peak,-440.000,1.000,50.000000,-490.000,-390.000,
-    b,2,lead,peak,-440.000,2.000,100.000000,-490.000,-390.000,
-    b,3,lead,peak,-440.000,3.000,150.000000,-490.000,-390.000,
-    z,1,lead,no_peak,,,,-555.000,-320.000,
-    z,2,lead,no_peak,,,,-555.000,-320.000,
-    z,3,lead,no_peak,,,,-555.000,-320.000,
-    at0,1,lead,peak,-440.000,5.004,250.200000,-490.000,-390.000,
-    at1,1,lead,peak,-440.000,15.004,750.200000,-490.000,-390.000,
-    at2,1,lead,peak,-440.000,25.004,1250.200000,-490.000,-390.000,
-    over0,1,lead,peak,-440.000,5.005,250.250000,-490.000,-390.000,
-    over1,1,lead,peak,-440.000,15.005,750.250000,-490.000,-390.000,
-    over2,1,lead,peak,-440.000,25.005,1250.250000,-490.000,-390.000,
-    under0,1,lead,no_peak,,,,-555.000,-320.000,
-    under1,1,lead,peak,-440.000,10.000,500.000000,-490.000,-390.000,
-    under2,1,lead,peak,-440.000,20.000,1000.000000,-490.000,-390.000,
-    bent0,1,lead,no_peak,,,,-555.000,-320.000,
-    bent1,1,lead,peak,-440.000,11.000,550.000000,-490.000,-390.000,
-    bent2,1,lead,peak,-440.000,20.000,1000.000000,-490.000,-390.000,
-    """
+  saved = blanks
+    + scans("z", [0, 0, 0])
+    + series("at", [5.004, 15.004, 25.004])
+    + series("over", [5.005, 15.005, 25.005])
+    + series("under", [0, 10, 20])
+    + series("bent", [0, 11, 20])
 
   offline(() => {
-    outcome = quantified(plan, [("report.csv", saved)])
+    outcome = quantified(plan, [saved])
     expect outcome.exit_code == 0
     expect outcome.stdout == results_header + """
       at,lead,below_limit,,0.300,0.200,1.0000,6,0,
@@ -224,23 +196,15 @@ test "each reason for not quantifying is given" {
     spike,lead,r2,2
     """
 
-  saved = """
-    b,1,lead,peak,-440.000,1.000,50.000000,-490.000,-390.000,
-    b,2,lead,peak,-440.000,2.000,100.000000,-490.000,-390.000,
-    b,3,lead,peak,-440.000,3.000,150.000000,-490.000,-390.000,
-    two,1,lead,peak,-440.000,1.000,50.000000,-490.000,-390.000,
-    two,2,lead,peak,-440.000,2.000,100.000000,-490.000,-390.000,
-    gone,1,,gap,,,,-440.000,-392.000,missing on the server
-    gone,1,lead,not_measured,,,,-555.000,-320.000,the window has a gap
-    r0,1,lead,peak,-440.000,22.000,1100.000000,-490.000,-390.000,
-    r1,1,lead,peak,-440.000,32.000,1600.000000,-490.000,-390.000,
-    r2,1,lead,peak,-440.000,42.000,2100.000000,-490.000,-390.000,
-    again,1,lead,peak,-440.000,22.000,1100.000000,-490.000,-390.000,
-    high,1,lead,peak,-440.000,60.000,3000.000000,-490.000,-390.000,
-    """
+  saved = blanks
+    + scans("two", [1, 2])
+    + scans("gone", [none])
+    + series("r", [22, 32, 42])
+    + scans("again", [22])
+    + scans("high", [60])
 
   offline(() => {
-    outcome = quantified(plan, [("report.csv", saved)])
+    outcome = quantified(plan, [saved])
     expect outcome.exit_code == 1
     expect outcome.stdout == results_header + """
       lost,lead,not_quantified,,,,,4,1,no height for gone
@@ -271,25 +235,15 @@ test "r² may be exactly 0.98, and the largest values are exact" {
     h2,1000,1000000,lead,huge
     """
 
-  saved = """
-    b,1,lead,peak,-440.000,1.000,50.000000,-490.000,-390.000,
-    b,2,lead,peak,-440.000,2.000,100.000000,-490.000,-390.000,
-    b,3,lead,peak,-440.000,3.000,150.000000,-490.000,-390.000,
-    f0,1,lead,peak,-440.000,15.000,750.000000,-490.000,-390.000,
-    f0,2,lead,peak,-440.000,17.000,850.000000,-490.000,-390.000,
-    f1,1,lead,peak,-440.000,23.000,1150.000000,-490.000,-390.000,
-    f1,2,lead,peak,-440.000,23.000,1150.000000,-490.000,-390.000,
-    m1,1,lead,peak,-440.000,22.999,1149.950000,-490.000,-390.000,
-    m1,2,lead,peak,-440.000,23.001,1150.050000,-490.000,-390.000,
-    f2,1,lead,peak,-440.000,29.000,1450.000000,-490.000,-390.000,
-    f2,2,lead,peak,-440.000,31.000,1550.000000,-490.000,-390.000,
-    h0,1,lead,peak,-440.000,100000000.000,5000000000.000000,-490.000,-390.000,
-    h1,1,lead,peak,-440.000,150000000.000,7500000000.000000,-490.000,-390.000,
-    h2,1,lead,peak,-440.000,200000000.000,10000000000.000000,-490.000,-390.000,
-    """
+  saved = blanks
+    + scans("f0", [15, 17])
+    + scans("f1", [23, 23])
+    + scans("m1", [22.999, 23.001])
+    + scans("f2", [29, 31])
+    + series("h", [100_000_000, 150_000_000, 200_000_000])
 
   offline(() => {
-    outcome = quantified(plan, [("report.csv", saved)])
+    outcome = quantified(plan, [saved])
     expect outcome.exit_code == 1
     expect outcome.stdout == results_header + """
       fits,lead,found,2.000,0.429,0.286,0.9800,9,0,
@@ -300,25 +254,13 @@ test "r² may be exactly 0.98, and the largest values are exact" {
   })
 }
 
-// A report's rows for these scans of a sample. A height of 0 is a scan with no peak.
-fn lead_rows(sample: Str, heights: [Height]) -> List<Text> {
-  List.filled_by(heights.size, index => {
-    height = heights[index]
-    if height == 0 { return "{sample},{index},lead,no_peak,,,,-555.000,-320.000," }
-    "{sample},{index},lead,peak,-440.000,{height},{height * 50},-490.000,-390.000,"
-  })
-}
-
 // Returns the exit code, and the row from its finding on, for these blanks and for heights at
 // additions of 0, `step` and twice that.
-fn series_result(blanks: [Height], heights: [Height; 3], step: Int) -> (Int, Text) {
-  var plan = "site,metal,sample,added_ug_l\nw,lead,b,blank", saved = lead_rows("b", blanks)
-  for index, height in heights {
-    plan.add("\nw,lead,w{index},{index * step}")
-    saved += lead_rows("w{index}", [height])
-  }
+fn series_result(blank_heights: [Height?], heights: [Height; 3], step: Int) -> (Int, Text) {
+  var plan = "site,metal,sample,added_ug_l\nw,lead,b,blank"
+  for index in 0..3 { plan.add("\nw,lead,w{index},{index * step}") }
 
-  outcome = quantified(plan, [("report.csv", saved.join("\n"))])
+  outcome = quantified(plan, [scans("b", blank_heights) + series("w", heights)])
   (outcome.exit_code, outcome.stdout.trim_prefix("{results_header}w,lead,").trim_suffix("\n"))
 }
 
@@ -396,39 +338,26 @@ test "the water is compared with the blanks after its dilution is allowed for" {
     w,lead,w2,2,10
     """
 
-  saved = lead_rows("b", [27, 28, 29])
-    + lead_rows("w0", [9, 11])
-    + lead_rows("w1", [20])
-    + lead_rows("w2", [30])
+  saved = scans("b", [27, 28, 29]) + scans("w0", [9, 11]) + scans("w1", [20]) + scans("w2", [30])
   offline(() => {
-    expect quantified(plan, [("report.csv", saved.join("\n"))])
+    expect quantified(plan, [saved])
       == CommandResult { stdout: "{results_header}w,lead,found,0.720,0.030,0.280,0.9928,7,0,\n" }
   })
 }
 
 test "a row with spikes replaced counts like any other, whatever the spike limit" {
-  plan = """
-    site,metal,sample,added_ug_l
-    weir,lead,b,blank
-    weir,lead,w0,0
-    weir,lead,w1,1
-    weir,lead,w2,2
-    """
-
-  saved = """
-    b,1,lead,peak,-440.000,1.000,50.000000,-490.000,-390.000,
-    b,2,lead,no_peak,,,,-555.000,-320.000,spikes replaced: 1
-    b,3,lead,peak,-440.000,2.000,100.000000,-490.000,-390.000,
-    w0,1,lead,peak,-440.000,21.000,1050.000000,-490.000,-390.000,spikes replaced: 2
-    w1,1,lead,peak,-440.000,31.000,1550.000000,-490.000,-390.000,
-    w2,1,lead,peak,-440.000,41.000,2050.000000,-490.000,-390.000,
-    """
+  saved = scan("b", 1, 1)
+    + scan("b", 2, 0, reason: "spikes replaced: 1")
+    + scan("b", 3, 2)
+    + scan("w0", 1, 21, reason: "spikes replaced: 2")
+    + scan("w1", 1, 31)
+    + scan("w2", 1, 41)
 
   offline(() => {
-    outcome = quantified(plan, [("report.csv", saved)], each("--spike-limit 0", ""))
+    outcome = quantified(usual_plan, [saved], each("--spike-limit 0", ""))
     expect outcome.exit_code == 0
     expect outcome.stdout == results_header + """
-      weir,lead,found,2.000,0.300,0.100,1.0000,6,0,
+      w,lead,found,2.000,0.300,0.100,1.0000,6,0,
 
       """
   })
@@ -447,17 +376,8 @@ test "the detection limit follows only the blanks' own dilution" {
     mill,lead,w2,20,10
     """
 
-  saved = """
-    b,1,lead,peak,-440.000,1.000,50.000000,-490.000,-390.000,
-    b,2,lead,peak,-440.000,2.000,100.000000,-490.000,-390.000,
-    b,3,lead,peak,-440.000,3.000,150.000000,-490.000,-390.000,
-    w0,1,lead,peak,-440.000,22.000,1100.000000,-490.000,-390.000,
-    w1,1,lead,peak,-440.000,32.000,1600.000000,-490.000,-390.000,
-    w2,1,lead,peak,-440.000,42.000,2100.000000,-490.000,-390.000,
-    """
-
   offline(() => {
-    outcome = quantified(plan, [("report.csv", saved)])
+    outcome = quantified(plan, [blanks + water])
     expect outcome.exit_code == 0
     expect outcome.stdout == results_header + """
       weir,lead,found,21.800,0.300,0.200,1.0000,6,0,
@@ -484,12 +404,8 @@ test "a dilution may have an exponent, but still has its range" {
     most,lead,w2,2.00E+03,1.00E+03
     """
 
-  saved = lead_rows("b", [1, 2, 3])
-    + lead_rows("w0", [22])
-    + lead_rows("w1", [32])
-    + lead_rows("w2", [42])
   offline(() => {
-    outcome = quantified(plan, [("report.csv", saved.join("\n"))])
+    outcome = quantified(plan, [blanks + water])
     expect outcome.exit_code == 0
     expect outcome.stdout == results_header + """
       one,lead,found,2.000,0.300,0.200,1.0000,6,0,
@@ -498,62 +414,24 @@ test "a dilution may have an exponent, but still has its range" {
 
       """
 
-    expect quantified("{plan}\nw,lead,w2,2,1.001e3", [("report.csv", saved.join("\n"))])
+    expect quantified("{plan}\nw,lead,w2,2,1.001e3", [blanks + water])
       == refused("plan.csv: dilution: must be from 1 to 1000, on line 14")
   })
 }
 
 test "a plan with a sample twice for a site and metal is refused" {
-  plan = """
-    site,metal,sample,added_ug_l
-    w,lead,b,blank
-    w,lead,w0,0
-    w,lead,w1,1
-    w,lead,w2,2
-    w,lead,w1,3
-    """
-
-  saved = """
-    b,1,lead,peak,-440.000,1.000,50.000000,-490.000,-390.000,
-    b,2,lead,peak,-440.000,2.000,100.000000,-490.000,-390.000,
-    b,3,lead,peak,-440.000,3.000,150.000000,-490.000,-390.000,
-    w0,1,lead,peak,-440.000,22.000,1100.000000,-490.000,-390.000,
-    w1,1,lead,peak,-440.000,32.000,1600.000000,-490.000,-390.000,
-    w2,1,lead,peak,-440.000,42.000,2100.000000,-490.000,-390.000,
-    """
-
   offline(() => {
-    outcome = quantified(plan, [("report.csv", saved)])
+    outcome = quantified("{usual_plan}\nw,lead,w1,3", [blanks + water])
     expect outcome == refused("plan.csv: w1 is listed twice for lead at w, on line 6")
   })
 }
 
 test "a peak with no height is refused, even in the last report" {
-  plan = """
-    site,metal,sample,added_ug_l
-    w,lead,b,blank
-    w,lead,w0,0
-    w,lead,w1,1
-    w,lead,w2,2
-    """
-
-  first = """
-    b,1,lead,peak,-440.000,1.000,50.000000,-490.000,-390.000,
-    b,2,lead,peak,-440.000,2.000,100.000000,-490.000,-390.000,
-    b,3,lead,peak,-440.000,3.000,150.000000,-490.000,-390.000,
-    w0,1,lead,peak,-440.000,22.000,1100.000000,-490.000,-390.000,
-    w1,1,lead,peak,-440.000,32.000,1600.000000,-490.000,-390.000,
-    w2,1,lead,peak,-440.000,42.000,2100.000000,-490.000,-390.000,
-    """
-
-  rerun = """
-    w1,1,lead,peak,-440.000,,1600.000000,-490.000,-390.000,
-    """
-
+  rerun = scan("w1", 1, 32).replace(",32.000,", ",,")
   offline(() => {
-    outcome = quantified(plan, [("report.csv", first), ("rerun.csv", rerun)])
+    outcome = quantified(usual_plan, [blanks + water, rerun])
     expect outcome == refused(
-      "rerun.csv: height_na: must be above 0 and up to 200000000, with at most three decimals, on line 2"
+      "report2.csv: height_na: must be above 0 and up to 200000000, with at most three decimals, on line 2"
     )
   })
 }
