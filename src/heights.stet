@@ -1,7 +1,7 @@
 // The heights in saved reports, with each scan counted once.
 import csv
 import ./report { Finding, Row }
-import ./tables { BadLine }
+import ./tables { NumberOrText }
 import ./units { Nanoamps }
 import ./windows { Metal }
 
@@ -54,17 +54,26 @@ spec fn latest(rows: [Measurement], sample: Str, metal: Metal, scan: Str) -> (He
 }
 
 // The cells of a report's row that matter here.
-data Cells is csv.Csv { sample: Text, scan: Text, metal: Text, finding: Finding, height_na: Text }
+data Cells is csv.Csv {
+  sample: Text,
+  scan: Text,
+  metal: Text,
+  finding: Finding,
+  height_na: NumberOrText<Nanoamps>,
+}
+  where finding is not :peak or (height_na is :number(n) and n > 0 and Height.of(n) is not none),
+    "height_na: must be above 0 and up to 200000000, with at most three decimals"
 
 // Reads a saved report, without its rows for gaps, for no scan or for a metal that no plan can
 // name.
 pub fn parse(contents: [u8]) -> List<Measurement> {
+  options = csv.RecordOptions { trim_cells: false }
   var measurements = List<Measurement>()
-  tables.each_row<Cells>(contents, csv.column_names<Row>(), csv.RecordOptions {}, (cells, line) => {
+  tables.each_strict_row<Cells>(contents, csv.column_names<Row>(), options, (cells, _) => {
     height: Height? = match cells.finding {
-      :peak => parse_peak_height(cells.height_na) else fail BadLine {
-        line,
-        problem: "height_na: must be above 0 and up to 200000000, with at most three decimals",
+      :peak => {
+        :number(value) = cells.height_na else panic("Cells requires a peak to have a height")
+        value
       }
       :no_peak => 0
       :not_measured => none
@@ -77,9 +86,4 @@ pub fn parse(contents: [u8]) -> List<Measurement> {
   })
 
   measurements
-}
-
-fn parse_peak_height(cell: Str) -> Height? {
-  height = try Height.of(try Nanoamps.read(cell))
-  if height > 0 { height } else { none }
 }

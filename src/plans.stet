@@ -1,6 +1,6 @@
 // The chemist's plan, which says what each sample is: a blank, or a site's water with an addition.
 import csv
-import ./tables { BadLine, Number }
+import ./tables { Number, NumberOrText }
 import ./windows { Metal }
 
 // What was added to each litre of the water.
@@ -60,34 +60,26 @@ data Cells is csv.Csv {
   site: Name,
   metal: Metal,
   sample: Name,
-  added_ug_l: Text,
+  added_ug_l: NumberOrText<Micrograms>,
   dilution: DilutionCell?,
 }
+  where added_ug_l is :text("blank") or (added_ug_l is :number(n) and Amount.of(n) is not none),
+    "added_ug_l: must be blank, or from 0 to 1000000 with at most three decimals"
 
 // Reads CSV with the columns site, metal, sample, added_ug_l and perhaps dilution.
 pub fn parse(contents: [u8]) -> Plan {
   options = csv.RecordOptions { allow_missing: ["dilution"], trim_cells: true }
   var entries = List<Entry>()
-  tables.each_row<Cells>(contents, csv.column_names<Cells>(), options, (cells, line) => {
-    role = parse_role(cells.added_ug_l) else fail BadLine {
-      line,
-      problem: "added_ug_l: must be blank, or from 0 to 1000000 with at most three decimals",
-    }
-
+  tables.each_strict_row<Cells>(contents, csv.column_names<Cells>(), options, (cells, line) => {
     entries.push(Entry {
       line,
       site: cells.site,
       metal: cells.metal,
       sample: cells.sample,
-      role,
+      role: if cells.added_ug_l is :number(amount) { :added(amount) } else { :blank },
       dilution: cells.dilution?.value else 1,
     })
   })
 
   Plan(entries)
-}
-
-fn parse_role(cell: Str) -> Role? {
-  if cell == "blank" { return :blank }
-  :added(try Amount.of(try Micrograms.read(cell)))
 }

@@ -1,4 +1,12 @@
-// What the readers of windows, plans and saved reports share.
+// Reads the three kinds of CSV file. Each has a record, `Cells`, in its own module, whose fields'
+// types and `where` are all the rules for one row. Apart from the words of their messages, the
+// files differ only in these ways:
+//
+//                            windows file    plan        report
+//   reading                  lenient         strict      strict
+//   another column           ignored         refused     refused
+//   a row of only commas     skipped         refused     refused
+//   spaces around a cell     dropped         dropped     kept
 import csv
 
 pub data BadLine { line: Int, problem: Text }
@@ -21,13 +29,39 @@ pub Number<D: Decimal> is FromText {
   fn read(text: Str) -> Number<D>? { Number { value: try D.read(text) } }
 }
 
-// Calls `handle` with each row of a CSV file, and the line that it starts on. The file needs all of
-// the `columns`, apart from those that `options` lets it lack, and may have no other.
-pub fn each_row<T: csv.Csv + Owned>(
+// A cell that's only a number in some rows. Any text can be read as one, so its row's `where` has
+// to check it. That comes after the other cells' checks, whatever the order of the columns.
+pub type NumberOrText<D> = number(D) | text(Text)
+
+pub NumberOrText<D: Decimal> is Shown {
+  fn text(self) -> Text {
+    match self {
+      :number(value) => value.text()
+      :text(text) => text
+    }
+  }
+}
+
+pub NumberOrText<D: Decimal> is FromText {
+  fn read(text: Str) -> NumberOrText<D>? {
+    if Number<D>.read(text) is some(number) { :number(number.value) } else { :text(text) }
+  }
+}
+
+// This is the csv package's own way of reading. It can't be an option of `each_strict_row`, since
+// the package also checks the header in its own words, and doesn't offer that check by itself.
+pub fn lenient_rows<T: csv.Csv + Owned>(text: Str, options: csv.RecordOptions) -> List<T> {
+  csv.decode<T>(text, ',', options)
+}
+
+// Calls `handle` with each row, and the line that it starts on. The file needs all of the
+// `columns`, apart from those that `options` lets it lack. It may have no other, or else a
+// misspelled `dilution` would be ignored.
+pub fn each_strict_row<T: csv.Csv + Owned>(
   contents: [u8],
   columns: [Text],
   options: csv.RecordOptions,
-  handle: fn(T, Int) fails BadLine,
+  handle: fn(T, Int),
 ) {
   text = contents.utf8()
     else fail BadLine { line: first_garbled_line(contents), problem: "the text isn't UTF-8" }

@@ -74,7 +74,7 @@ data Cells is csv.Csv { metal: Metal, from_mv: EndCell, to_mv: EndCell }
 
 // Reads CSV with the columns metal, from_mv and to_mv.
 pub fn parse(text: Str) -> Windows {
-  rows = csv.decode<Cells>(text, ',', csv.RecordOptions { trim_cells: true })
+  rows = tables.lenient_rows<Cells>(text, csv.RecordOptions { trim_cells: true })
   Windows(rows.map(row => Window {
     metal: row.metal,
     low: row.from_mv.value,
