@@ -8,6 +8,7 @@ import cli
 import io
 import settings
 import system
+import ./command { Failure, print, read_file }
 import ./heights { Heights, Measurement }
 import ./instrument { Instrument }
 import ./method { Method }
@@ -49,14 +50,6 @@ Options is cli.Cli {
   dip_limit as "--dip-limit NA",
   spike_limit as "--spike-limit NA",
   command as "COMMAND"
-}
-
-// The ways that a run can fail. Each one holds the message for the user.
-type Failure = incomplete(Text) | bad_setup(Text) | write_failed(Text)
-
-fn read_windows(file: Path) -> Windows {
-  text = io.read_text(file) catch e { fail Failure.bad_setup("{e}") }
-  windows.parse(text) catch e { fail Failure.bad_setup("{file}: {e}") }
 }
 
 fn connect(options: Options) -> Instrument {
@@ -169,10 +162,6 @@ spec fn is_complete() -> Bool {
   }
 }
 
-fn print(text: Str) {
-  io.write_stdout(text) catch e { fail Failure.write_failed("the report was cut short: {e}") }
-}
-
 fn pull(options: Options) {
   // A run only succeeds if the whole batch was reported, and nothing was missing.
   claim if succeeds { pull_batch(_, options.samples, _) returned 0 }
@@ -184,7 +173,7 @@ fn pull(options: Options) {
 
   windows_file = options.windows else panic("a command line with no command has a windows file")
   method = Method {
-    windows: read_windows(windows_file.path()),
+    windows: read_file(windows_file.path(), path => windows.parse(io.read_text(path))),
     dip_limit: options.dip_limit,
     spike_limit: options.spike_limit,
   }
@@ -203,22 +192,12 @@ fn pull(options: Options) {
   }
 }
 
-fn read_plan(file: Path) -> Plan {
-  contents = io.read(file) catch e { fail Failure.bad_setup("{e}") }
-  plans.parse(contents) catch e { fail Failure.bad_setup("{file}: {e}") }
-}
-
-fn read_report(file: Path) -> List<Measurement> {
-  contents = io.read(file) catch e { fail Failure.bad_setup("{e}") }
-  heights.parse(contents) catch e { fail Failure.bad_setup("{file}: {e}") }
-}
-
 fn quantify(plan_file: Path, reports: [cli.File]) {
   claim never uses network
 
   // Nothing is printed unless every file was accepted.
   claim before print(_) {
-    read_plan returned _ and read_report never failed and read_report.calls.size == reports.size
+    read_file never failed and plans.parse returned _ and heights.parse.calls.size == reports.size
   }
 
   // It only succeeds if the rows were printed, and none of them is a shortfall.
@@ -229,9 +208,11 @@ fn quantify(plan_file: Path, reports: [cli.File]) {
     }
   }
 
-  plan = read_plan(plan_file)
+  plan = read_file(plan_file, path => plans.parse(io.read(path)))
   var measurements = List<Measurement>()
-  for file in reports { measurements += read_report(file.path()) }
+  for file in reports {
+    measurements += read_file(file.path(), path => heights.parse(io.read(path)))
+  }
 
   rows = results.rows(plan, Heights(measurements))
   print(results.encode(rows))
