@@ -8,17 +8,15 @@ import cli
 import io
 import settings
 import system
-import ./command { Failure, print, read_file }
-import ./heights { Heights, Measurement }
+import ./command { Failure, read_file }
 import ./instrument { Instrument }
 import ./method { Method }
 import ./pace
 import ./peaks { DipLimit }
-import ./plans { Plan }
-import ./report { Row }
-import ./results
+import ./pull { Sample }
+import ./quantify
 import ./spikes { SpikeLimit }
-import ./windows { Windows }
+import ./windows
 
 // No request can go round the pacing.
 claim never uses network except [instrument.Instrument.attempt]
@@ -41,7 +39,6 @@ type Command =
   // print µg/L from saved reports, by standard addition
   | quantify(plan: cli.File, report: Reports)
 
-type Sample = Text where not it.is_empty(), "can't be empty"
 type Reports = List<cli.File> where it.size > 0
 
 Options is cli.Cli {
@@ -60,112 +57,9 @@ fn connect(options: Options) -> Instrument {
   }
 }
 
-// Returns how many of the batch's rows are shortfalls.
-fn pull_batch(server: Instrument, samples: [Sample], method: Method) -> Int {
-  claim if succeeds {
-    every sample in samples { pull_sample(_, sample, method) returned _ }
-  }
-
-  claim before pull_sample(_, _, used) { used == method }
-  claim if succeeds { result >= 0 and (result == 0) == is_complete() }
-
-  var shortfalls = 0
-  for sample in samples {
-    invariant shortfalls >= 0 and (shortfalls == 0) == is_complete()
-
-    shortfalls += pull_sample(server, sample, method)
-  }
-
-  shortfalls
-}
-
-// Prints each scan's rows as soon as it's pulled, so that a run that's stopped keeps its results.
-// Returns how many of the rows are shortfalls.
-fn pull_sample(server: Instrument, sample: Str, method: Method) -> Int {
-  // Every scan that's listed is pulled, and a sample with none to pull is still reported.
-  claim if succeeds {
-    Instrument.list_scans(_, sample) called
-      and after Instrument.list_scans(_, _) returned offers {
-        every offer in offers {
-          any Instrument.pull(_, pulled_sample, pulled) returned _ {
-            pulled_sample == sample and pulled == offer
-          }
-        }
-      }
-  }
-
-  claim if succeeds {
-    Instrument.pull called or report.unscanned_rows(sample, _, method.windows) called
-  }
-
-  // Every scan that's pulled gets its rows, and all rows are printed.
-  claim if succeeds {
-    after Instrument.pull(_, _, offer) returned scan {
-      report.scan_rows(sample, offer.id, scan, method) called
-    }
-  }
-
-  claim if succeeds {
-    (after report.scan_rows(_, _, _, _) returned rows { print_rows(rows) returned _ })
-      and after report.unscanned_rows(_, _, _) returned rows { print_rows(rows) returned _ }
-  }
-
-  // No other rows are printed.
-  claim before print_rows(rows) {
-    (any report.scan_rows(_, _, _, used) returned made { made == rows and used == method })
-      or any report.unscanned_rows(_, _, _) returned made { made == rows }
-  }
-
-  claim if succeeds { result >= 0 and (result == 0) == is_complete() }
-
-  offers = server.list_scans(sample) catch loss {
-    return print_rows(report.unscanned_rows(sample, loss, method.windows))
-  }
-
-  if offers.is_empty() {
-    return print_rows(report.unscanned_rows(sample, none, method.windows))
-  }
-
-  var shortfalls = 0
-  for at, offer in offers {
-    invariant after Instrument.list_scans(_, _) returned _ {
-      every done in offers[..at] {
-        any Instrument.pull(_, pulled_sample, pulled) returned _ {
-          pulled_sample == sample and pulled == done
-        }
-      }
-    }
-
-    scan = server.pull(sample, offer)
-    shortfalls += print_rows(report.scan_rows(sample, offer.id, scan, method))
-  }
-
-  shortfalls
-}
-
-// Returns how many of the rows are shortfalls.
-fn print_rows(rows: [Row]) -> Int {
-  claim if succeeds {
-    report.encode(rows) called and after report.encode(_) returned text {
-      any io.write_stdout(written) returned _ { written == text.bytes }
-    }
-  }
-
-  print(report.encode(rows))
-  rows.count(row => row.is_shortfall())
-}
-
-// Whether no row that's been printed so far is for a gap, or for a metal that wasn't measured.
-spec fn is_complete() -> Bool {
-  every print_rows(rows) returned _ {
-    every row in rows { row.finding is :peak | :no_peak }
-  }
-}
-
-fn pull(options: Options) {
-  // A run only succeeds if the whole batch was reported, and nothing was missing.
-  claim if succeeds { pull_batch(_, options.samples, _) returned 0 }
-  claim before pull_batch(_, samples, method) {
+fn pull_as_asked(options: Options) {
+  claim if succeeds { pull.run(_, options.samples, _) returned _ }
+  claim before pull.run(_, samples, method) {
     samples == options.samples
       and method.dip_limit == options.dip_limit
       and method.spike_limit == options.spike_limit
@@ -179,58 +73,16 @@ fn pull(options: Options) {
   }
 
   server = connect(options)
-
-  print(report.header())
-  shortfalls = with pace.Turns = pace.turns(options.interval) {
-    pull_batch(server, options.samples, method)
-  }
-
-  if shortfalls > 0 {
-    fail Failure.incomplete(
-      "incomplete: see {shortfalls.with_noun("row", "rows")} marked gap or not_measured"
-    )
-  }
-}
-
-fn quantify(plan_file: Path, reports: [cli.File]) {
-  claim never uses network
-
-  // Nothing is printed unless every file was accepted.
-  claim before print(_) {
-    read_file never failed and plans.parse returned _ and heights.parse.calls.size == reports.size
-  }
-
-  // It only succeeds if the rows were printed, and none of them is a shortfall.
-  claim if succeeds {
-    results.rows called and after results.rows(_, _) returned rows {
-      not rows.any(row => row.is_shortfall())
-        and any results.encode(encoded) returned text { encoded == rows and print(text) returned _ }
-    }
-  }
-
-  plan = read_file(plan_file, path => plans.parse(io.read(path)))
-  var measurements = List<Measurement>()
-  for file in reports {
-    measurements += read_file(file.path(), path => heights.parse(io.read(path)))
-  }
-
-  rows = results.rows(plan, Heights(measurements))
-  print(results.encode(rows))
-
-  shortfalls = rows.count(row => row.is_shortfall())
-  if shortfalls > 0 {
-    count = shortfalls.with_noun("row", "rows")
-    fail Failure.incomplete("incomplete: see {count} marked not_quantified or with scans left out")
-  }
+  with pace.Turns = pace.turns(options.interval) { pull.run(server, options.samples, method) }
 }
 
 fn run(options: Options) {
-  claim if succeeds and options.command is none { pull(options) returned _ }
-  claim if succeeds and options.command is not none { quantify returned _ }
+  claim if succeeds and options.command is none { pull_as_asked(options) returned _ }
+  claim if succeeds and options.command is not none { quantify.run returned _ }
 
   match options.command {
-    none => pull(options)
-    some(:quantify(plan, reports)) => quantify(plan.path(), reports)
+    none => pull_as_asked(options)
+    some(:quantify(plan, reports)) => quantify.run(plan.path(), reports)
   }
 }
 
