@@ -6,6 +6,8 @@ import ./plans { Amount }
 
 // A height in nA times its dilution. It has the places of both, so it's never rounded.
 pub type Diluted = Decimal(6)
+
+// The limit is the greatest Height times the greatest Dilution.
 pub type Signal = Diluted where 0 <= it <= 200_000_000_000
 
 pub data Point { added: Amount, signal: Signal }

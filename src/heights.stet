@@ -2,10 +2,10 @@
 import csv
 import ./report { Finding, Row }
 import ./tables { NumberOrText }
-import ./units { Nanoamps }
+import ./units { Difference, Nanoamps }
 import ./windows { Metal }
 
-pub type Height = Nanoamps where 0 <= it <= 200_000_000
+pub type Height = Difference
 
 // What a report's row says of a metal in a scan. `height` is none if it wasn't measured.
 pub data Measurement { sample: Text, metal: Metal, scan: Text, height: Height? }

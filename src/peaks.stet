@@ -4,7 +4,7 @@ import ./peak_rules {
 }
 import ./scans { Scan }
 import ./spikes { SpikeLimit }
-import ./units { Area, Current, Nanoamps, Potential }
+import ./units { Area, Current, Difference, Nanoamps, Potential, max_difference }
 import ./windows { Window }
 
 // The peak's top is at `potential`, and its feet are at `low` and `high`.
@@ -25,7 +25,7 @@ pub type Obstacle = outside_scan | gap | too_few_readings | dip(Nanoamps) | doub
 const min_readings = 3
 
 // How far the readings may dip below the baseline, whatever the peak's height. It allows for noise.
-pub type DipLimit = Nanoamps where 0 <= it <= 200_000_000, "must be from 0 to 200000000"
+pub type DipLimit = Difference
 
 // Every window gets its finding here. If there's a `spike_limit`, `scan` has had its spikes
 // replaced.
@@ -115,7 +115,7 @@ pub fn measure(
   // This is the trapezoid rule, with both feet on the baseline.
   spec inner = heights[hump.left + 1..hump.right]
   spec tallest = heights[hump.top].units
-  prove tallest <= 200_000_000_000
+  prove tallest <= max_difference.units
   prove every height in inner { 0 < height.units <= tallest }
   proof sum_bounds(inner, height => height.units, 0, tallest)
   proof fits_box(
@@ -151,7 +151,7 @@ fn subtract_baseline(currents: [Current]) -> List<Nanoamps> {
         )
   }
 
-  claim every height in result { -200_000_000 <= height <= 200_000_000 }
+  claim every height in result { -max_difference <= height <= max_difference }
 
   last = currents.size - 1
   rise: Nanoamps = currents[last] - currents[0]
@@ -224,7 +224,7 @@ proof fn trapezoids(
 proof fn fits_box(total: Int, height: Int, steps: Int, step: Int) {
   require 0 <= total <= height * steps and step > 0 and steps > 0 and height > 0
   claim total * step <= height * (steps * step)
-  claim if height <= 200_000_000_000 and steps * step <= 20_000_000 {
+  claim if height <= max_difference.units and steps * step <= 20_000_000 {
     total <= total * step <= 4_000_000_000_000_000_000
   }
 }

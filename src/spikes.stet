@@ -1,11 +1,11 @@
 // Replaces the single readings that a bubble or a mains click has thrown far off.
 import ./peak_rules { first_inside, last_inside }
 import ./scans { Reading, Scan }
-import ./units { Current, Nanoamps }
+import ./units { Current, Difference }
 import ./windows { Window }
 
 // How far a reading may lie above both of its neighbors, or below both, without being a spike.
-pub type SpikeLimit = Nanoamps where 0 <= it <= 200_000_000, "must be from 0 to 200000000"
+pub type SpikeLimit = Difference
 
 // Returns the scan with each spike replaced. It's a copy, so that one replacement can't affect the
 // next.
