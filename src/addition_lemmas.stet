@@ -15,17 +15,17 @@ pub proof fn spreads_are_positive(points: [Point]) {
   prove s.n * s.xx - s.x * s.x > 0
   if every y in ys { y == ys[0] } {
     prove every point in points { point.signal.units == ys[0] }
-    level_points(points, ys[0])
+    flat_points(points, ys[0])
   }
 
   prove s.n * s.yy - s.y * s.y > 0
 }
 
-proof fn level_points(points: [Point], level: Int) {
-  require every point in points { point.signal.units == level }
-  claim sums(points).y == points.size * level and sums(points).xy == sums(points).x * level
+proof fn flat_points(points: [Point], height: Int) {
+  require every point in points { point.signal.units == height }
+  claim sums(points).y == points.size * height and sums(points).xy == sums(points).x * height
 
-  if points.size > 0 { level_points(points[..points.size - 1], level) }
+  if points.size > 0 { flat_points(points[..points.size - 1], height) }
 }
 
 spec fn variation(values: [Int]) -> Int {

@@ -99,8 +99,8 @@ pub spec fn is_true_limit(limit: Int, blank_variance: Fraction, s: Sums) -> Bool
   limit >= 1 and (root_rounds_to(square, limit) or (limit == 1 and root_rounds_to(square, 0)))
 }
 
-pub spec fn is_true_level(level: Int, blank_mean: Fraction, s: Sums) -> Bool {
-  rounds_to(over(blank_mean, slope(s)), level)
+pub spec fn is_true_blank_level(blank_level: Int, blank_mean: Fraction, s: Sums) -> Bool {
+  rounds_to(over(blank_mean, slope(s)), blank_level)
 }
 
 pub spec fn is_true_r2(r2: Int, s: Sums) -> Bool {
@@ -109,7 +109,7 @@ pub spec fn is_true_r2(r2: Int, s: Sums) -> Bool {
 
 spec fn is_true_quality(quality: Quality, blanks: [Signal], points: [Point]) -> Bool {
   is_true_limit(quality.limit.value(), variance(blanks), sums(points))
-    and is_true_level(quality.blank.value(), mean(blanks), sums(points))
+    and is_true_blank_level(quality.blank_level.value(), mean(blanks), sums(points))
     and is_true_r2(quality.r2.value(), sums(points))
 }
 
@@ -122,8 +122,8 @@ pub spec fn is_water_above(blank_mean: Fraction, points: [Point]) -> Bool {
   is_positive(minus(water_mean(points), blank_mean))
 }
 
-pub spec fn own_level(at_zero: Fraction, blank_mean: Fraction, s: Sums) -> Int {
-  rounded(over(minus(at_zero, blank_mean), slope(s)))
+pub spec fn own_level(mean_of_water: Fraction, blank_mean: Fraction, s: Sums) -> Int {
+  rounded(over(minus(mean_of_water, blank_mean), slope(s)))
 }
 
 pub spec fn has_three_amounts(points: [Point]) -> Bool {
@@ -164,11 +164,11 @@ pub spec fn is_true_outcome(outcome: Outcome, blanks: [Signal], points: [Point])
           and disagreement(limit.value(), blanks, points) == given
       }
     }
-    :found(amount, quality) => obstacle(blanks, points) is none
+    :found(reported, quality) => obstacle(blanks, points) is none
       and is_true_quality(quality, blanks, points)
       and disagreement(quality.limit.value(), blanks, points) is none
-      and rounds_to(exact, amount.value())
-      and amount.value() > quality.limit.value()
+      and rounds_to(exact, reported.value())
+      and reported.value() > quality.limit.value()
       and is_water_higher
     :below_limit(quality) => obstacle(blanks, points) is none
       and is_true_quality(quality, blanks, points)

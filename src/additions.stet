@@ -12,8 +12,8 @@ pub type Signal = Diluted where 0 <= it <= 200_000_000_000
 
 pub data Point { added: Amount, signal: Signal }
 
-// `limit` and `blank` count 0.001 µg/L, as a concentration does, and `r2` counts 0.0001.
-pub data Quality { limit: Integer, blank: Integer, r2: Integer }
+// `limit` and `blank_level` count 0.001 µg/L, as a concentration does, and `r2` counts 0.0001.
+pub data Quality { limit: Integer, blank_level: Integer, r2: Integer }
 
 pub type Outcome = found(Integer, Quality) | below_limit(Quality) | not_quantified(Obstacle)
 
@@ -29,10 +29,19 @@ pub table Obstacle  | reason: Str {
 const min_blanks = 3
 const min_r2_percent = 98
 
+// The detection limit is this many of the blanks' standard deviations.
+const limit_deviations = 3
+
+// A concentration may differ from the water's own level by this much of it, or else by the limit.
+const max_miss_percent = 20
+
+// The water's own level may be this many detection limits below 0.
+const max_limits_below_zero = 2
+
 pub fn quantify(blanks: [Signal], points: [Point]) -> Outcome {
   // A concentration is only reported above its detection limit, from a rising line that fits.
-  claim if result is :found(amount, quality) {
-    amount.value() > quality.limit.value() >= 1
+  claim if result is :found(concentration, quality) {
+    concentration.value() > quality.limit.value() >= 1
       and rules.rises(rules.sums(points))
       and rules.fits(rules.sums(points))
   }
@@ -43,11 +52,11 @@ pub fn quantify(blanks: [Signal], points: [Point]) -> Outcome {
   }
 
   // Whatever the additions read, the answer agrees with what the water itself read.
-  spec level = rules.own_level(rules.water_mean(points), rules.mean(blanks), rules.sums(points))
-  claim if result is :below_limit(quality) { level.abs() <= 2 * quality.limit.value() }
-  claim if result is :found(amount, quality) {
-    (amount.value() - level).abs() <= quality.limit.value()
-      or 4 * level <= 5 * amount.value() <= 6 * level
+  spec own_level = rules.own_level(rules.water_mean(points), rules.mean(blanks), rules.sums(points))
+  claim if result is :below_limit(quality) { own_level.abs() <= 2 * quality.limit.value() }
+  claim if result is :found(concentration, quality) {
+    (concentration.value() - own_level).abs() <= quality.limit.value()
+      or 4 * own_level <= 5 * concentration.value() <= 6 * own_level
   }
 
   // Every outcome, and every number in it, is the one that README.md's rules give.
@@ -61,29 +70,23 @@ pub fn quantify(blanks: [Signal], points: [Point]) -> Outcome {
   proof rules.spreads_are_positive(points)
   if not line.fits() { return :not_quantified(:poor_fit) }
 
-  noise = Totals.of_signals(blanks)
-  quality = Quality { limit: line.limit(noise), blank: line.level(noise), r2: line.r2() }
-  amount = line.concentration(noise)
-  proof rules.rounding_is_unique(rules.concentration(noise.mean(), line.sums()), amount.value())
-
-  // r² says little about the line's foot, since large additions outweigh the water in the fit.
-  water = Totals.of_water(points)
-  is_water_above = water.excess_over(noise).sign() > 0
-  own_level = line.own_level(water, noise)
-  prove water.count > 0
-  prove is_water_above == rules.is_water_above(rules.mean(blanks), points)
-  prove own_level.value() == level
-  prove if is_water_above { level >= 0 } else { level <= 0 }
-  if is_water_above and misses(amount, own_level, quality.limit) {
-    return :not_quantified(:misses_water)
+  blank_totals = Totals.of_signals(blanks)
+  concentration = line.concentration(blank_totals)
+  quality = Quality {
+    limit: line.limit(blank_totals),
+    blank_level: line.blank_level(blank_totals),
+    r2: line.r2(),
   }
 
-  if own_level.compare(quality.limit.mul_int(-2)) < 0 { return :not_quantified(:blanks_above) }
+  water = Water(points, blank_totals, line)
+  if water.objection(concentration, quality.limit) is some(obstacle) {
+    return :not_quantified(obstacle)
+  }
 
   // A bent line can pass above the blanks although the water itself doesn't.
-  if amount.compare(quality.limit) > 0 and is_water_above {
+  if concentration.compare(quality.limit) > 0 and water.is_above_blanks {
     proof rules.higher_water_has_peak(blanks, points)
-    :found(amount, quality)
+    :found(concentration, quality)
   } else {
     :below_limit(quality)
   }
@@ -92,14 +95,43 @@ pub fn quantify(blanks: [Signal], points: [Point]) -> Outcome {
 fn has_enough_additions(points: [Point]) -> Bool {
   claim result == rules.has_three_amounts(points)
 
-  spiked = points.first_where(point => point.added != 0) else return false
+  first_addition = points.first_where(point => point.added != 0) else return false
   points.any(point => point.added == 0)
-    and points.any(point => point.added != 0 and point.added != spiked.added)
+    and points.any(point => point.added != 0 and point.added != first_addition.added)
 }
 
-fn misses(amount: Integer, own_level: Integer, limit: Integer) -> Bool {
-  distance = amount.sub(own_level).abs()
-  distance.compare(limit) > 0 and distance.mul_int(5).compare(own_level) > 0
+// What the water read with nothing added. The line is checked against this, since large additions
+// outweigh the water in the fit, and so r² says little about the line's foot.
+data Water { is_above_blanks: Bool, own_level: Integer }
+
+fn Water.new(points: [Point], blanks: Totals, line: Line) -> Water {
+  claim if rules.has_three_amounts(points) and rules.rises(line.sums()) and blanks.count > 0 {
+    result.is_above_blanks == rules.is_water_above(blanks.mean(), points)
+      and result.own_level.value()
+        == rules.own_level(rules.water_mean(points), blanks.mean(), line.sums())
+      and if result.is_above_blanks {
+        result.own_level.value() >= 0
+      } else {
+        result.own_level.value() <= 0
+      }
+  }
+
+  totals = Totals.of_water(points)
+  prove if rules.has_three_amounts(points) { totals.count > 0 }
+  Water {
+    is_above_blanks: totals.excess_over(blanks).sign() > 0,
+    own_level: line.own_level(totals, blanks),
+  }
+}
+
+// Returns the first reason that the water's own reading gives to doubt a concentration.
+fn Water.objection(self, concentration: Integer, limit: Integer) -> Obstacle? {
+  miss = concentration.sub(@own_level).abs()
+  is_missed =
+    miss.compare(limit) > 0 and miss.mul_int(100).compare(@own_level.mul_int(max_miss_percent)) > 0
+  if @is_above_blanks and is_missed { return :misses_water }
+  if @own_level.compare(limit.mul_int(-max_limits_below_zero)) < 0 { return :blanks_above }
+  none
 }
 
 data Totals { count: Size, sum: Integer, squares: Integer }
@@ -202,9 +234,9 @@ fn Line.r2(self) -> Integer {
   nearest(explained.mul_int(10_000), whole)
 }
 
-fn Line.level(self, blanks: Totals) -> Integer {
+fn Line.blank_level(self, blanks: Totals) -> Integer {
   claim if rules.rises(@sums()) and blanks.count > 0 and blanks.sum.value() >= 0 {
-    rules.is_true_level(result.value(), blanks.mean(), @sums())
+    rules.is_true_blank_level(result.value(), blanks.mean(), @sums())
   }
 
   nearest(blanks.sum.mul(@x.variation()), @covariation().mul_int(blanks.count))
@@ -214,20 +246,22 @@ fn Line.level(self, blanks: Totals) -> Integer {
 // the mean addition.
 fn Line.concentration(self, blanks: Totals) -> Integer {
   claim if rules.rises(@sums()) and @x.count > 0 and blanks.count > 0 {
-    rules.rounds_to(rules.concentration(blanks.mean(), @sums()), result.value())
+    exact = rules.concentration(blanks.mean(), @sums())
+    rules.rounds_to(exact, result.value()) and result.value() == rules.rounded(exact)
   }
 
   divisor = @covariation().mul_int(blanks.count)
   top = @y.excess_over(blanks).mul(@x.variation()).sub(@x.sum.mul(divisor))
   bottom = divisor.mul_int(@x.count)
-  amount = nearest(top, bottom)
+  concentration = nearest(top, bottom)
 
   spec factor = @x.count * rules.slope(@sums()).bottom
   spec reduced = Fraction { top: top.value(), bottom: bottom.value() }
   prove rules.concentration(blanks.mean(), @sums())
     == Fraction { top: factor * reduced.top, bottom: factor * reduced.bottom }
-  proof rules.factor_cancels(reduced, factor, amount.value())
-  amount
+  proof rules.factor_cancels(reduced, factor, concentration.value())
+  proof rules.rounding_is_unique(rules.concentration(blanks.mean(), @sums()), concentration.value())
+  concentration
 }
 
 // What the water's own heights come to, using nothing of the line but its slope.
@@ -238,12 +272,12 @@ fn Line.own_level(self, water: Totals, blanks: Totals) -> Integer {
 
   top = water.excess_over(blanks).mul(@x.variation())
   bottom = @covariation().mul_int(water.count).mul_int(blanks.count)
-  level = nearest(top, bottom)
+  own_level = nearest(top, bottom)
   proof rules.rounding_is_unique(
     Fraction { top: top.value(), bottom: bottom.value() },
-    level.value(),
+    own_level.value(),
   )
-  level
+  own_level
 }
 
 fn Line.limit(self, blanks: Totals) -> Integer {
@@ -252,7 +286,10 @@ fn Line.limit(self, blanks: Totals) -> Integer {
   }
 
   limit = nearest_root(
-    blanks.variation().mul(@x.variation()).mul(@x.variation()).mul_int(9),
+    blanks.variation()
+      .mul(@x.variation())
+      .mul(@x.variation())
+      .mul_int(limit_deviations * limit_deviations),
     @covariation().mul(@covariation()).mul_int(blanks.count).mul_int(blanks.count - 1),
   )
 

@@ -10,8 +10,8 @@ fn outcome(blanks: [Signal], heights: [Signal]) -> Text {
 
 fn describe(outcome: Outcome) -> Text {
   match outcome {
-    :found(concentration, q) => "{concentration}, limit {q.limit}, blank {q.blank}, r2 {q.r2}"
-    :below_limit(q) => "below limit {q.limit}, blank {q.blank}, r2 {q.r2}"
+    :found(concentration, q) => "{concentration}, limit {q.limit}, blank {q.blank_level}, r2 {q.r2}"
+    :below_limit(q) => "below limit {q.limit}, blank {q.blank_level}, r2 {q.r2}"
     :not_quantified(obstacle) => obstacle.reason
   }
 }

@@ -125,7 +125,7 @@ fn Cells.with_quality(self, quality: Quality) -> Cells {
   Cells {
     ..self,
     limit_ug_l: decimal(quality.limit, 3),
-    blank_ug_l: decimal(quality.blank, 3),
+    blank_ug_l: decimal(quality.blank_level, 3),
     r2: decimal(quality.r2, 4),
   }
 }
