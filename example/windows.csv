@@ -1,0 +1,2 @@
+metal,from_mv,to_mv
+lead,-555,-320
